@@ -1,0 +1,103 @@
+// One swim through a reef. The player, the pilot and the forecasts all use this.
+import ./body { Body, is_jetting, ticks_per_second }
+import ./reef { Reef, most_pearls, pearl_radius }
+import ./shell { Fill, Shell, fewest_chambers }
+import ./vector { Vector }
+
+pub const start = Vector { x: 800.0, y: 330.0 }
+
+// A shell that's too light floats with its middle at this depth.
+pub const floating_depth = 14.0
+
+// Touches of the rock that are closer together than this count as one scrape.
+const scrape_ticks = ticks_per_second
+
+pub type Fate = caught | missed
+
+pub type Dive {
+  pub readonly shell: Shell,
+  pub readonly body: Body,
+  // What became of each pearl so far.
+  pub readonly fates: List<Fate> = [],
+  pub readonly ticks: Int = 0,
+  pub readonly presses: Int = 0,
+  pub readonly scrapes: Int = 0,
+  pub readonly ticks_since_rock: Int = scrape_ticks,
+}
+  // Each pearl has added one chamber, and nothing else has added any.
+  claim @shell.fills.size == fewest_chambers + @fates.count(fate => fate == :caught)
+  claim @fates.size <= most_pearls
+
+pub fn Dive.new() -> Dive { Dive { shell: Shell(), body: Body { position: start } } }
+
+pub fn Dive.pearls_caught(self) -> Int { @fates.count(fate => fate == :caught) }
+
+pub fn Dive.radius(self) -> F64 { radius_with(@shell.fills.size) }
+
+pub fn radius_with(chambers: Int) -> F64 { 30.0 + 2.0 * F64(chambers) }
+
+// How near a pearl has to be to the shell's middle for the two to touch.
+pub fn Dive.reach(self) -> F64 { @radius() + pearl_radius }
+
+pub fn Dive.next_pearl(self, reef: Reef) -> Vector? { reef.pearls.get(@fates.size) }
+
+pub fn Dive.is_over(self, reef: Reef) -> Bool { @body.position.x >= reef.finish }
+
+// This is all that a player can do.
+pub fn Dive.press(edit self) {
+  claim @shell.fills.size == old @shell.fills.size
+  claim every place, fill in @shell.fills {
+    (fill != (old @shell.fills)[place]) == (place == old @shell.valve)
+  }
+
+  claim identical(self, Dive { ..old self, shell: @shell, presses: old @presses + 1 })
+
+  @shell.press()
+  @presses += 1
+}
+
+// Moves on by one tick.
+pub fn Dive.advance(edit self, reef: Reef) {
+  // No chamber floods or drains by itself, and a new one is empty.
+  claim if @pearls_caught() == old @pearls_caught() {
+    @shell.fills == old @shell.fills
+  } else {
+    @pearls_caught() == old @pearls_caught() + 1 and @shell.fills == [Fill.empty] + old @shell.fills
+  }
+
+  // The next pearl is caught just when the shell has come to touch it.
+  claim (@pearls_caught() > old @pearls_caught())
+    == (old @next_pearl(reef) is some(pearl) and (pearl - @body.position).length() <= old @reach())
+  claim @ticks == old @ticks + 1 and @presses == old @presses
+
+  @body.swim(@shell.load(), is_jetting(@ticks), reef.current_at(@body.position.x))
+  @shell.turn_valve()
+  @ticks += 1
+  @keep_in_water(reef)
+  @meet_pearl(reef)
+}
+
+fn Dive.keep_in_water(edit self, reef: Reef) {
+  if @body.position.y < floating_depth { @body.stop_at(floating_depth) }
+
+  (top, bottom) = reef.room_at(@body.position.x, @radius())
+  depth = @body.position.y
+  if top <= depth <= bottom {
+    @ticks_since_rock += 1
+    return
+  }
+
+  @body.stop_at(if depth < top { top } else { bottom })
+  if @ticks_since_rock >= scrape_ticks { @scrapes += 1 }
+  @ticks_since_rock = 0
+}
+
+fn Dive.meet_pearl(edit self, reef: Reef) {
+  pearl = @next_pearl(reef) else return
+  if (pearl - @body.position).length() <= @reach() {
+    @shell.grow()
+    @fates.push(:caught)
+  } else if @body.position.x > pearl.x + @reach() {
+    @fates.push(:missed)
+  }
+}
