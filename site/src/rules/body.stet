@@ -9,8 +9,8 @@ pub const jet_ticks = 24
 
 const tick = 1.0 / F64(ticks_per_second)
 const drag = 1.2
-const full_lift = 115.0
-const thrust = 345.0
+const full_lift = 92.0
+const thrust = 320.0
 
 // The shell swings to the angle that it hangs at like a damped pendulum.
 const swing_stiffness = 9.0

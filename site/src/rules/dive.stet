@@ -4,7 +4,7 @@ import ./reef { Reef, most_pearls, pearl_radius }
 import ./shell { Fill, Shell, fewest_chambers }
 import ./vector { Vector }
 
-pub const start = Vector { x: 800.0, y: 330.0 }
+pub const start = Vector { x: 800.0, y: 380.0 }
 
 // A shell that's too light floats with its middle at this depth.
 pub const floating_depth = 14.0

@@ -4,11 +4,11 @@ import ./spiral { Chamber, chambers, most_chambers }
 pub const fewest_chambers = 7
 
 // The valve spends one beat in each chamber.
-pub const ticks_per_beat = 30
+pub const ticks_per_beat = 28
 
 // The keel pulls the shell upright as hard as all its chambers' water would if it hung this far
 // below the middle, in thousandths of a radius.
-const keel_depth = 680
+const keel_depth = 740
 
 // A chamber has no state between these two.
 pub type Fill = empty | full
