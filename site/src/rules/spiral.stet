@@ -10,6 +10,9 @@ pub const most_chambers = 15
 pub const chambers_per_whorl = 8.0
 pub const mouth = -2.0
 
+// How far across the whorl the valve's rail runs.
+pub const rail = 0.36
+
 const growth_per_whorl = 2.8
 const first_wall_angle = 0.5
 const wall_bulge = 0.38

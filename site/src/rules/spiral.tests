@@ -33,7 +33,7 @@ test "a chamber's size and middle agree with a count of the dots inside its outl
 
 test "a point on the valve's rail lies in its own chamber and in no other" {
   (place, share) = (each(0..most_chambers), each(0.02, 0.5, 0.98))
-  point = spot(F64(place) + share, 0.5)
+  point = spot(F64(place) + share, rail)
   for other in 0..most_chambers {
     expect encloses(outline(F64(other), F64(other + 1)), point) == (other == place)
   }

@@ -1,0 +1,76 @@
+// A dive as it's played in real time, by a person or by the pilot.
+import ./body { ticks_per_pulse, ticks_per_second }
+import ./chart { Chart }
+import ./dive { Dive, start }
+import ./shell { Fill }
+import ./vector { Vector }
+
+pub type Helm = player | pilot
+
+// Something that's worth a sound or a splash.
+pub type Event = beat | pulse | pressed(Fill) | caught(Vector) | missed | scraped
+
+pub type Session {
+  pub readonly chart: Frozen<Chart>,
+  pub readonly helm: Helm,
+  pub readonly dive: Dive = Dive(),
+  // Where the shell was on each tick so far.
+  pub readonly track: List<Vector> = [start],
+  // The part of a tick that has passed, and hasn't been swum yet.
+  spare: F64 = 0.0,
+}
+
+pub fn Session.new(chart: Frozen<Chart>, helm: Helm) -> Session { Session { chart, helm } }
+
+pub fn Session.is_over(self) -> Bool { @dive.is_over(@chart.reef()) }
+
+// The player's press. It can't disturb the pilot, or change a dive that's over.
+pub fn Session.press(edit self) -> Event? {
+  claim (result is none) == (@helm == :pilot or old @is_over())
+  claim if result is none { identical(self, old self) }
+  claim if result is not none { @dive.presses == old @dive.presses + 1 }
+
+  if @helm == :pilot or @is_over() { return none }
+  @work_valve()
+}
+
+fn Session.work_valve(edit self) -> Event {
+  @dive.press()
+  :pressed(@dive.shell.fills[@dive.shell.valve])
+}
+
+// Swims as many whole ticks as fit in the time, and says what happened.
+pub fn Session.run(edit self, seconds: F64) -> List<Event> {
+  var events = List<Event>()
+  @spare += seconds * F64(ticks_per_second)
+  while @spare >= 1.0 and not @is_over() {
+    @spare -= 1.0
+    @tick(edit events)
+  }
+
+  if @is_over() { @spare = 0.0 }
+  events
+}
+
+fn Session.tick(edit self, edit events: List<Event>) {
+  if @helm == :pilot and @chart.route.presses.has(@dive.ticks) { events.push(@work_valve()) }
+  if @dive.ticks % ticks_per_pulse == 0 { events.push(:pulse) }
+
+  (pearl, scrapes) = (@dive.fates.size, @dive.scrapes)
+  @dive.advance(@chart.reef())
+  @track.push(@dive.body.position)
+
+  if @dive.shell.dwell == 0 { events.push(:beat) }
+  if @dive.scrapes > scrapes { events.push(:scraped) }
+  match @dive.fates.get(pearl) {
+    some(:caught) => events.push(:caught(@chart.reef().pearls[pearl]))
+    some(:missed) => events.push(:missed)
+    none => {}
+  }
+}
+
+// Where to draw the shell, which is between two ticks on a screen that has a rate of its own.
+pub fn Session.position(self) -> Vector {
+  before = @track[max(@track.size - 2, 0)]
+  before + (@dive.body.position - before) * @spare
+}

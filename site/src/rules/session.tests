@@ -1,0 +1,33 @@
+fn session_in_lagoon(helm: Helm) -> Session { Session(Frozen.of(Chart.survey(:lagoon, 1)), helm) }
+
+test "the pilot's dive is the charted one, whatever the frame rate" {
+  var session = session_in_lagoon(:pilot), events = List<Event>()
+  frame = each(1.0 / 144.0, 1.0 / 60.0, 0.05, 0.25)
+  while not session.is_over() { events.append(session.run(frame)) }
+
+  expect session.dive == session.chart.route.replay().end
+  expect events.count(event => event is :caught(_)) == 4
+  expect events.count(event => event is :pressed(_)) == session.chart.par()
+  expect not events.has(:missed) and not events.has(:scraped)
+}
+
+test "a second holds two beats and one pulse" {
+  var session = session_in_lagoon(:player)
+  expect session.run(1.0) == [:pulse, :beat, :beat]
+}
+
+test "a press says what the chamber has become" {
+  var session = session_in_lagoon(:player)
+  expect session.press() == :pressed(:empty)
+  expect session.press() == :pressed(:full)
+}
+
+test "a dive that sinks reports its scrapes and its misses" {
+  var session = session_in_lagoon(:player)
+  _ = session.run(0.6)
+  _ = session.press()
+  events = session.run(200.0)
+  expect session.dive.scrapes > 0
+  expect events.count(event => event == :scraped) == session.dive.scrapes
+  expect events.count(event => event == :missed) == 4
+}
