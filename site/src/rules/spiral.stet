@@ -16,7 +16,7 @@ pub const rail = 0.36
 const growth_per_whorl = 2.8
 const first_wall_angle = 0.5
 const wall_bulge = 0.38
-const points_per_side = 8
+const points_per_side = 16
 
 // How large a chamber is and where its middle lies, measured from the middle of the whole shell.
 // Lengths are in thousandths of the shell's radius, so that sums of them are exact.
