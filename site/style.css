@@ -24,3 +24,5 @@ main {
   -webkit-user-select: none;
   -webkit-tap-highlight-color: transparent;
 }
+
+#sea { position: absolute; inset: 0; width: 100%; height: 100%; touch-action: none }

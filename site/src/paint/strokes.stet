@@ -34,6 +34,15 @@ pub fn trace_line(pen: Pen, points: [Vector]) {
   for point in points { pen.line_to(point.x, point.y) }
 }
 
+// A line with its corners rounded off.
+pub fn trace_curve(pen: Pen, points: [Vector]) {
+  pen.begin_path()
+  for i, point in points {
+    end = (point + (points.get(i + 1) else point)) / 2.0
+    pen.quadratic_curve_to(point.x, point.y, end.x, end.y)
+  }
+}
+
 pub fn trace_shape(pen: Pen, corners: [Vector]) {
   trace_line(pen, corners)
   pen.close_path()

@@ -1,0 +1,32 @@
+// The whole picture of the sea, from the back to the front.
+import browser
+import ../rules/session { Session }
+import ../scenery { Scenery }
+import ./camera { Camera }
+import ./colors { colors_of }
+import ./marks { paint_finish, paint_pearls, paint_vents }
+import ./nautilus { Pose, paint_nautilus }
+import ./rock { paint_floor, paint_roof }
+import ./strokes { Pen, fit, glow }
+import ./water { paint_water }
+
+pub fn paint_scene(pen: Pen, session: Session, scenery: Scenery) {
+  camera = Camera(fit(pen), scenery.focus)
+  pen.scale(camera.scale, camera.scale)
+  pen.translate(-camera.corner.x, -camera.corner.y)
+
+  (dive, time) = (session.dive, scenery.time)
+  reef = session.chart.reef()
+  colors = colors_of(session.chart.waters)
+  paint_water(pen, camera, colors, time)
+  paint_vents(pen, camera, reef, time)
+  paint_finish(pen, camera, reef, time)
+  glow(pen, session.position(), 300.0, "#ffe9b0", 0.3 - 0.18 * colors.daylight)
+  paint_floor(pen, camera, reef, colors)
+  paint_roof(pen, camera, reef, colors)
+  paint_pearls(pen, camera, reef, dive, time)
+  paint_nautilus(pen, dive, session.position(), dive.radius(), Pose {
+    time,
+    newness: scenery.newness,
+  })
+}
