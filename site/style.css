@@ -26,3 +26,17 @@ main {
 }
 
 #sea { position: absolute; inset: 0; width: 100%; height: 100%; touch-action: none }
+
+.advice {
+  position: absolute;
+  left: 50%;
+  bottom: 22px;
+  translate: -50%;
+  margin: 0;
+  padding: 9px 20px;
+  border: 1px solid var(--edge);
+  border-radius: 99px;
+  background: var(--glass);
+  font-size: 1.05rem;
+  text-align: center;
+}

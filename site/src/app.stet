@@ -12,13 +12,14 @@ view Page() {
       on.mount={await paint_sea(element)}
     ></canvas>
     <Instruments/>
+    <p class="advice" role="status">{game.advice.words()}</p>
   </main>
 }
 
 fn paint_sea(canvas: HTMLCanvasElement) {
   pen = canvas.get_context("2d") else return
   loop {
-    paint_scene(pen, game.session, game.scenery)
+    paint_scene(pen, game.session, game.forecast, game.scenery, game.pose())
     _ = await Window.next_frame()
   }
 }

@@ -7,9 +7,7 @@ import ../rules/shell { Shell, ticks_per_beat }
 import ../rules/spiral { chambers_per_whorl, mouth, outline, pole, rail, spot }
 import ../rules/vector { Vector }
 import ./creature { brass, bright_brass, dark_brass, paint_creature, paint_gear }
-import ./strokes {
-  Pen, disc, fill, glow, gold, label, shade_down, stroke, trace_circle, trace_line,
-}
+import ./strokes { Pen, disc, fill, label, shade_down, stroke, trace_circle, trace_line }
 import ./strokes { trace_shape, valve_color }
 
 const air = "#fbf3df"
@@ -117,7 +115,6 @@ fn paint_valve(pen: Pen, shell: Shell, pose: Pose) {
 
   if pose.favored is some(number) {
     place = shell.fills.size - number
-    glow(pen, spot(F64(place) + 0.5, 0.5), 0.75 * fineness(place), gold, 0.7)
     trace_chamber(pen, place, pose)
     stroke(pen, "#ffd21f", (0.085 + 0.02 * (pose.time * 9.0).sin()) * fineness(place))
   }

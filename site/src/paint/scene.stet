@@ -1,16 +1,18 @@
 // The whole picture of the sea, from the back to the front.
 import browser
+import ../rules/forecast { Forecast }
 import ../rules/session { Session }
 import ../scenery { Scenery }
 import ./camera { Camera }
 import ./colors { colors_of }
+import ./courses { paint_forecast, paint_lock }
 import ./marks { paint_finish, paint_pearls, paint_vents }
 import ./nautilus { Pose, paint_nautilus }
 import ./rock { paint_floor, paint_roof }
 import ./strokes { Pen, fit, glow }
 import ./water { paint_water }
 
-pub fn paint_scene(pen: Pen, session: Session, scenery: Scenery) {
+pub fn paint_scene(pen: Pen, session: Session, forecast: Forecast, scenery: Scenery, pose: Pose) {
   camera = Camera(fit(pen), scenery.focus)
   pen.scale(camera.scale, camera.scale)
   pen.translate(-camera.corner.x, -camera.corner.y)
@@ -24,9 +26,11 @@ pub fn paint_scene(pen: Pen, session: Session, scenery: Scenery) {
   glow(pen, session.position(), 300.0, "#ffe9b0", 0.3 - 0.18 * colors.daylight)
   paint_floor(pen, camera, reef, colors)
   paint_roof(pen, camera, reef, colors)
+  if dive.next_pearl(reef) is some(pearl) and forecast.unpressed.catches_pearl() {
+    paint_lock(pen, pearl, time)
+  }
+
+  paint_forecast(pen, forecast, dive.shell.number_of(dive.shell.valve))
   paint_pearls(pen, camera, reef, dive, time)
-  paint_nautilus(pen, dive, session.position(), dive.radius(), Pose {
-    time,
-    newness: scenery.newness,
-  })
+  paint_nautilus(pen, dive, session.position(), dive.radius(), pose)
 }

@@ -1,0 +1,89 @@
+// The forecast, drawn as a feather: its spine is the present course, and each barb is a press.
+import browser
+import ../rules/forecast { Branch, Course, Forecast }
+import ../rules/vector { Vector }
+import ./strokes { Pen, disc, faded, gold, label, stroke, trace_circle, trace_line, valve_color }
+
+const white = "#ffffff"
+
+// A barb's number goes this many points along it, by when it has parted from the spine.
+const label_point = 24
+
+pub fn paint_forecast(pen: Pen, forecast: Forecast, chamber: Int) {
+  // A shell that's on course needs no advice, so the barbs step back.
+  is_on_course = forecast.unpressed.catches_pearl()
+  emphasis = if is_on_course { 0.35 } else { 1.0 }
+
+  for branch in forecast.later { paint_branch(pen, branch, emphasis) }
+  paint_spine(pen, forecast.unpressed)
+
+  color = if forecast.is_time_to_press() { gold } else { valve_color }
+  if forecast.is_time_to_press() { paint_course(pen, forecast.pressed, gold, 0.25, 16.0) }
+  paint_course(pen, forecast.pressed, color, 0.3 + 0.7 * emphasis, 4.5)
+  paint_scrape(pen, forecast.pressed, color)
+  paint_number(pen, forecast.pressed, chamber, color, 14.0)
+}
+
+fn paint_branch(pen: Pen, branch: Branch, emphasis: F64) {
+  is_promising = branch.course.catches_pearl() and emphasis == 1.0
+  color = if is_promising { gold } else { white }
+  opacity = if is_promising { 0.85 } else { emphasis * (0.42 - 0.04 * F64(branch.beats_away)) }
+  paint_course(pen, branch.course, color, opacity, if is_promising { 2.6 } else { 1.6 })
+  pen.global_alpha = min(opacity * 2.0, 1.0)
+  paint_number(pen, branch.course, branch.chamber, color, 10.5)
+  pen.global_alpha = 1.0
+}
+
+// The part of a course that's drawn. What follows a catch is left for the next forecast.
+fn shown(course: Course) -> [Vector] {
+  course.points[..min((course.catch_at else course.points.size) + 1, course.points.size)]
+}
+
+// A line that fades out toward the edge of sight, unless it ends at a pearl.
+fn paint_course(pen: Pen, course: Course, color: Str, opacity: F64, width: F64) {
+  points = shown(course)
+  (first, last) = (points[0], points[points.size - 1])
+  fading = pen.create_linear_gradient(first.x, 0, last.x + 1.0, 0)
+  fading.add_color_stop(0.75, faded(color, opacity))
+  fading.add_color_stop(1, faded(color, if course.catches_pearl() { opacity } else { 0.0 }))
+  trace_line(pen, points)
+  pen.stroke_style = fading
+  pen.line_width = width
+  pen.stroke()
+}
+
+// The dots are a fixed time apart, so they bunch up between the jet's pulses.
+fn paint_spine(pen: Pen, course: Course) {
+  color = if course.catches_pearl() { gold } else { white }
+  points = shown(course)
+  for i in 1..points.size {
+    to_go = if course.catches_pearl() { 12 } else { points.size - i }
+    disc(pen, points[i], 2.4, faded(color, F64(to_go) / 12.0))
+  }
+
+  paint_scrape(pen, course, white)
+}
+
+fn paint_number(pen: Pen, course: Course, chamber: Int, color: Str, radius: F64) {
+  center = shown(course).get(label_point) else return
+  disc(pen, center, radius, color)
+  label(pen, "{chamber}", center, radius * 1.25, "#10202c")
+}
+
+fn paint_scrape(pen: Pen, course: Course, color: Str) {
+  center = shown(course).get(course.scrape_at else return) else return
+  for slant in [Vector { x: 9.0, y: 9.0 }, Vector { x: 9.0, y: -9.0 }] {
+    trace_line(pen, [center - slant, center + slant])
+    stroke(pen, color, 4.5)
+  }
+}
+
+// Rings the pearl that the present course will catch.
+pub fn paint_lock(pen: Pen, pearl: Vector, time: F64) {
+  pen.save()
+  pen.set_line_dash([16.0, 10.7])
+  pen.line_dash_offset = time * 30.0
+  trace_circle(pen, pearl, 34.0)
+  stroke(pen, gold, 3.5)
+  pen.restore()
+}
