@@ -6,6 +6,7 @@ import ../scenery { Scenery }
 import ./camera { Camera }
 import ./colors { colors_of }
 import ./courses { paint_forecast, paint_lock }
+import ./life { paint_corals, paint_fish, paint_kelp }
 import ./marks { paint_finish, paint_pearls, paint_vents }
 import ./nautilus { Pose, paint_nautilus }
 import ./rock { paint_floor, paint_roof }
@@ -21,9 +22,12 @@ pub fn paint_scene(pen: Pen, session: Session, forecast: Forecast, scenery: Scen
   reef = session.chart.reef()
   colors = colors_of(session.chart.waters)
   paint_water(pen, camera, colors, time)
+  paint_fish(pen, camera, colors, time)
+  paint_kelp(pen, camera, reef, session.chart.waters, colors, time)
   paint_vents(pen, camera, reef, time)
   paint_finish(pen, camera, reef, time)
   glow(pen, session.position(), 300.0, "#ffe9b0", 0.3 - 0.18 * colors.daylight)
+  paint_corals(pen, camera, reef, colors, time)
   paint_floor(pen, camera, reef, colors)
   paint_roof(pen, camera, reef, colors)
   if dive.next_pearl(reef) is some(pearl) and forecast.unpressed.catches_pearl() {
