@@ -28,7 +28,10 @@ pub fn pose() -> Pose {
   Pose { time: @scenery.time, newness: @scenery.newness, favored }
 }
 
-pub fn press() { _ = @session.press() }
+pub fn press() {
+  event = @session.press() else return
+  @scenery.notice(event, @session)
+}
 
 task run_clock {
   var last_frame = await Window.next_frame()
@@ -42,6 +45,6 @@ task run_clock {
 fn run_frame(real_seconds: F64) {
   is_coached = @session.chart.waters == :lagoon and @advice == :press_now
   seconds = if is_coached { real_seconds * coached_pace } else { real_seconds }
-  for event in @session.run(seconds) { @scenery.notice(event) }
+  for event in @session.run(seconds) { @scenery.notice(event, @session) }
   @scenery.run(seconds, @session)
 }

@@ -10,6 +10,7 @@ import ./life { paint_corals, paint_fish, paint_kelp }
 import ./marks { paint_finish, paint_pearls, paint_vents }
 import ./nautilus { Pose, paint_nautilus }
 import ./rock { paint_floor, paint_roof }
+import ./specks { paint_specks }
 import ./strokes { Pen, fit, glow }
 import ./water { paint_water }
 
@@ -36,5 +37,6 @@ pub fn paint_scene(pen: Pen, session: Session, forecast: Forecast, scenery: Scen
 
   paint_forecast(pen, forecast, dive.shell.number_of(dive.shell.valve))
   paint_pearls(pen, camera, reef, dive, time)
+  paint_specks(pen, scenery.specks, colors)
   paint_nautilus(pen, dive, session.position(), dive.radius(), pose)
 }
