@@ -2,6 +2,7 @@
 import ./body { ticks_per_pulse, ticks_per_second }
 import ./chart { Chart }
 import ./dive { Dive, start }
+import ./logbook { Score }
 import ./shell { Fill }
 import ./vector { Vector }
 
@@ -23,6 +24,16 @@ pub type Session {
 pub fn Session.new(chart: Frozen<Chart>, helm: Helm) -> Session { Session { chart, helm } }
 
 pub fn Session.is_over(self) -> Bool { @dive.is_over(@chart.reef()) }
+
+pub fn Session.score(self) -> Score {
+  Score {
+    pearls: @dive.pearls_caught(),
+    out_of: @chart.waters.pearls,
+    scrapes: @dive.scrapes,
+    presses: @dive.presses,
+    par: @chart.par(),
+  }
+}
 
 // The player's press. It can't disturb the pilot, or change a dive that's over.
 pub fn Session.press(edit self) -> Event? {

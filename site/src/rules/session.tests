@@ -8,6 +8,7 @@ test "the pilot's dive is the charted one, whatever the frame rate" {
   expect session.dive == session.chart.route.replay().end
   expect events.count(event => event is :caught(_)) == 4
   expect events.count(event => event is :pressed(_)) == session.chart.par()
+  expect session.score().earns(:no_scrapes) and session.score().earns(:within_par)
   expect not events.has(:missed) and not events.has(:scraped)
 }
 
