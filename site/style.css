@@ -27,16 +27,16 @@ main {
 
 #sea { position: absolute; inset: 0; width: 100%; height: 100%; touch-action: none }
 
-.advice {
-  position: absolute;
-  left: 50%;
-  bottom: 22px;
-  translate: -50%;
-  margin: 0;
-  padding: 9px 20px;
-  border: 1px solid var(--edge);
-  border-radius: 99px;
-  background: var(--glass);
-  font-size: 1.05rem;
-  text-align: center;
+.star { color: #fbf3df66 }
+.star.earned { color: var(--gold); fill: var(--gold) }
+
+dialog {
+  border: 1px solid var(--brass);
+  border-radius: 18px;
+  background: linear-gradient(#0f3047, var(--ink));
+  color: var(--cream);
 }
+
+dialog h2 { font-size: 1.7rem }
+dialog footer { flex-wrap: wrap }
+dialog::backdrop { background: #06182666 }

@@ -1,18 +1,28 @@
 import browser
 import ./game
+import ./hud { Hud }
 import ./instruments { Instruments }
+import ./keys
+import ./menu { Menu }
 import ./paint/scene { paint_scene }
+import ./pause { PauseDialog }
 
 view Page() {
-  <main class="dark" on.pointerdown={if event.button == 0 { game.press() }}>
+  <main class="dark" on.keydown={keys.key_down(event)}>
     <canvas
       id="sea"
       role="img"
-      aria-label="The nautilus, swimming through {game.session.chart.waters.title}"
+      aria-label="The nautilus, swimming through {game.session.chart.title()}"
+      on.pointerdown={if event.button == 0 { game.press() }}
       on.mount={await paint_sea(element)}
     ></canvas>
-    <Instruments/>
-    <p class="advice" role="status">{game.advice.words()}</p>
+    if game.phase == :menu {
+      <Menu/>
+    } else {
+      <Hud/>
+      <Instruments/>
+    }
+    if game.phase == :paused { <PauseDialog/> }
   </main>
 }
 

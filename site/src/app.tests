@@ -1,12 +1,94 @@
 import test_tabs { css, open_tab, wait }
+import ./playing { counts, dive_into, order }
 
 with test_tabs
 
-test "a press drains the chamber that the valve is in" {
+test "the menu lists every reef, and Space dives into the first" {
   tab = open_tab("/")
-  expect tab.texts(css(".order")) == ["Drain 7"]
-  tab.click("Press the valve")
-  expect tab.texts(css(".order")) == ["Flood 7"]
-  wait(600ms)
-  expect tab.texts(css(".order")) == ["Flood 6"]
+  expect tab.texts(css(".reef strong"))
+    == ["Glass Lagoon", "Kelp Gardens", "Rose Arches", "Ember Vents", "Lantern Grotto", "Uncharted"]
+  tab.press("space")
+  expect tab.texts(css("h1")) == ["Glass Lagoon"] and counts(tab) == ["0 par 7", "0"]
+}
+
+test "each way of pressing is one press, of the chamber that the valve is in" {
+  tab = dive_into("Glass Lagoon")
+  expect order(tab) == "Drain 7"
+  match each("space", "enter", "sea", "dial") {
+    "sea" => tab.click(css("#sea"))
+    "dial" => tab.click("Press the valve")
+    key => tab.press(key)
+  }
+
+  expect order(tab) == "Flood 7" and counts(tab) == ["1 par 7", "0"]
+  wait(500ms)
+  expect order(tab) == "Flood 6"
+}
+
+test "a key that's held down is one press" {
+  tab = dive_into("Glass Lagoon")
+  key = each("space", "enter")
+  tab.key_down(key)
+  for _ in 0..3 { tab.key_repeat(key) }
+  tab.key_up(key)
+  expect counts(tab) == ["1 par 7", "0"]
+}
+
+test "a right click is no press, and nor is the second half of a double click on a reef" {
+  tab = open_tab("/")
+  tab.set_frame_rate(10)
+  tab.double_click("Dive into Glass Lagoon")
+  wait(1400ms)
+  tab.right_click(css("#sea"))
+  expect counts(tab) == ["0 par 7", "0"]
+}
+
+test "Space presses the valve even when the Pause button has the focus" {
+  tab = dive_into("Glass Lagoon")
+  tab.focus("Pause")
+  tab.press("space")
+  expect counts(tab) == ["1 par 7", "0"] and not tab.is_visible("Resume")
+}
+
+test "a pause stops the valve, and neither pausing nor resuming presses it" {
+  tab = dive_into("Glass Lagoon")
+  match each("button", "key", "leaving") {
+    "button" => tab.click("Pause")
+    "key" => tab.press("escape")
+    else => {
+      tab.hide()
+      tab.show()
+    }
+  }
+
+  wait(1s)
+  expect tab.is_visible("Resume") and order(tab) == "Drain 7"
+  tab.press("space")
+  wait(1200ms)
+  expect order(tab) == "Flood 6" and counts(tab) == ["0 par 7", "0"]
+}
+
+test "starting over gives a new shell" {
+  tab = dive_into("Glass Lagoon")
+  tab.press("space")
+  wait(1s)
+  tab.press("r")
+  expect order(tab) == "Drain 7" and counts(tab) == ["0 par 7", "0"]
+}
+
+test "an uncharted reef stays the same for another try, and is new from the menu" {
+  tab = dive_into("Uncharted")
+  title = tab.texts(css("h1"))
+  tab.click("Pause")
+  tab.click("Start over")
+  expect tab.texts(css("h1")) == title
+  tab.click("Pause")
+  tab.click("All reefs")
+  tab.click("Dive into Uncharted")
+  expect tab.texts(css("h1")) != title
+}
+
+test "only the first reefs give advice" {
+  (title, advice) = each(("Kelp Gardens", 1), ("Rose Arches", 0))
+  expect dive_into(title).count(css(".message p")) == advice
 }

@@ -1,50 +1,149 @@
 // The page's state, and everything that changes it.
+import storage
 import ./paint/nautilus { Pose }
-import ./rules/advice { advise }
+import ./rules/advice { Advice, advise }
 import ./rules/chart { Chart }
 import ./rules/forecast { Forecast }
-import ./rules/session { Session }
+import ./rules/logbook { Logbook }
+import ./rules/session { Event, Helm, Session }
+import ./rules/waters { Waters }
 import ./scenery { Scenery }
 
 // A frame that takes longer than this slows the game, and doesn't skip a chamber.
 const longest_frame = 0.1
 
+// A dive waits this long before it begins, so the second half of a double click is no press.
+const winding_seconds = 1.2
+
 // In the first reef, time slows to this pace while a press would catch the pearl.
 const coached_pace = 0.3
 
-pub var session = Session(Frozen.of(Chart.survey(:lagoon, 1)), :player)
+// The named reefs are the same for everyone.
+const named_seed = 1
+
+// The pilot swims behind the menu.
+pub type Phase = menu | winding(seconds_left: F64) | swimming | paused | finished
+
+pub live logbook = storage.slot("nautilus-logbook", Logbook {})
+
+pub var phase = Phase.menu
+pub var session = Session(Frozen.of(Chart.survey(:lagoon, named_seed)), :pilot)
 pub var scenery = Scenery(@session)
 
 pub live forecast = Forecast(@session.dive, @session.chart.reef(), @session.chart.waters.sight)
-pub live advice = advise(@session.dive, @session.chart.reef(), @forecast)
+
+// There's advice only for a player who is swimming in a guided reef.
+pub live advice: Advice? = if is_steering() and @session.chart.waters.is_guided() {
+  advise(@session.dive, @session.chart.reef(), @forecast)
+} else {
+  none
+}
+
+fn is_steering() -> Bool { @phase == :swimming and @session.helm == :player }
 
 pub fn pose() -> Pose {
   favored = match @advice {
-    :wait_for(chamber) => some(chamber)
-    :press_now => some(@session.dive.shell.number_of(@session.dive.shell.valve))
+    some(:wait_for(chamber)) => some(chamber)
+    some(:press_now) => some(@session.dive.shell.number_of(@session.dive.shell.valve))
     else => none
   }
 
   Pose { time: @scenery.time, newness: @scenery.newness, favored }
 }
 
+pub fn dive_into(waters: Waters) {
+  seed = if waters == :uncharted { 1 + Random.below(99_999) } else { named_seed }
+  begin(Frozen.of(Chart.survey(waters, seed)), :player)
+}
+
+// Swims the present reef again from its start.
+pub fn start_over(helm: Helm) { begin(@session.chart, helm) }
+
+fn begin(chart: Frozen<Chart>, helm: Helm) {
+  load(chart, helm)
+  @phase = :winding(winding_seconds)
+}
+
+pub fn show_menu() {
+  load(@session.chart, :pilot)
+  @phase = :menu
+}
+
+fn load(chart: Frozen<Chart>, helm: Helm) {
+  @session = Session(chart, helm)
+  @scenery = Scenery(@session)
+}
+
+pub fn pause() {
+  if @phase is :swimming | :winding(_) { @phase = :paused }
+}
+
+pub fn resume() {
+  if @phase == :paused { @phase = :winding(winding_seconds / 2.0) }
+}
+
 pub fn press() {
-  event = @session.press() else return
-  @scenery.notice(event, @session)
+  if not is_steering() { return }
+  if @session.press() is some(event) { announce(event) }
+}
+
+fn announce(event: Event) { @scenery.notice(event, @session) }
+
+task pause_when_left {
+  loop {
+    await Window.wait_for(["blur", "visibilitychange"])
+    pause()
+  }
 }
 
 task run_clock {
   var last_frame = await Window.next_frame()
   loop {
     now = await Window.next_frame()
-    run_frame(min((now - last_frame) / 1000.0, longest_frame))
+    run_frame(((now - last_frame) / 1000.0).clamp(0.0, longest_frame))
     last_frame = now
   }
 }
 
-fn run_frame(real_seconds: F64) {
-  is_coached = @session.chart.waters == :lagoon and @advice == :press_now
-  seconds = if is_coached { real_seconds * coached_pace } else { real_seconds }
-  for event in @session.run(seconds) { @scenery.notice(event, @session) }
+fn run_frame(seconds: F64) {
+  match @phase {
+    :menu => show_off(seconds)
+    :winding(left) => {
+      @scenery.run(seconds, @session)
+      @phase = if left > seconds { :winding(left - seconds) } else { :swimming }
+    }
+    :swimming => {
+      swim(seconds * pace())
+      if @session.is_over() { finish() }
+    }
+    :paused => {}
+    :finished => @scenery.run(seconds, @session)
+  }
+}
+
+fn pace() -> F64 {
+  if @session.chart.waters == :lagoon and @advice == :press_now { coached_pace } else { 1.0 }
+}
+
+fn swim(seconds: F64) {
+  for event in @session.run(seconds) { announce(event) }
   @scenery.run(seconds, @session)
+}
+
+// Behind the menu, the pilot tours the reefs in turn.
+fn show_off(seconds: F64) {
+  if Window.matches_media("(prefers-reduced-motion: reduce)") { return }
+
+  swim(seconds)
+  if @session.is_over() {
+    load(Frozen.of(Chart.survey(@session.chart.waters.next(), named_seed)), :pilot)
+  }
+}
+
+fn finish() {
+  @phase = :finished
+  if @session.helm == :pilot { return }
+
+  (waters, score) = (@session.chart.waters, @session.score())
+  @logbook.change(it => it.record(waters, score))
 }

@@ -55,3 +55,12 @@ canvas { display: block; width: 100%; height: 100% }
 
 dt { color: var(--brass); font-size: 0.75rem }
 dd { margin: 0; font-size: 0.85rem; font-weight: 700; font-variant-numeric: tabular-nums }
+
+@media (orientation: portrait) {
+  .instruments { --dial: min(27vh, 60vw); left: 50%; translate: -50% }
+}
+
+@media (max-height: 480px) and (orientation: landscape) {
+  .instruments { left: 10px; bottom: 8px }
+  .gauges { display: none }
+}

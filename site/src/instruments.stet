@@ -11,12 +11,16 @@ live tilt = @shell.load().tilt().to_degrees().round().to_int_clamped()
 live verb = if @shell.fills[@shell.valve] == :full { "Drain" } else { "Flood" }
 
 pub view Instruments() {
-  <section class="instruments" aria-label="Instruments">
+  <section
+    class="instruments"
+    aria-label="Instruments"
+    on.pointerdown={if event.button == 0 { game.press() }}
+  >
     // A pointer has pressed the valve on its way down, so only a key's click is left for this.
     <button
-      id="valve"
       class="plain dial"
       aria-label="Press the valve"
+      autofocus
       on.click={if event.click_count == 0 { game.press() }}
     >
       <canvas aria-hidden="true" on.mount={await paint_dial(element)}></canvas>

@@ -34,6 +34,10 @@ pub fn Chart.survey(waters: Waters, seed: Int) -> Chart {
   panic("the pilot found no way through {waters.title}")
 }
 
+pub fn Chart.title(self) -> Text {
+  if @waters == :uncharted { "Uncharted No. {@seed}" } else { @waters.title }
+}
+
 pub fn Chart.reef(self) -> read Reef { @route.reef }
 
 // The number of presses that the pilot needed.

@@ -14,3 +14,18 @@ pub table Waters | title: Str | pearls: Int | leg_presses: Int | cover: Cover | 
   grotto    | "Lantern Grotto" | 8 | 3 | :cave   | false | 70.0  | 6
   uncharted | "Uncharted"      | 8 | 2 | :arches | true  | 85.0  | 7
 }
+
+// In the first reefs, the page says which chamber to wait for. After that, there are only the
+// lines.
+pub fn Waters.is_guided(self) -> Bool { self is :lagoon | :kelp }
+
+pub table blurb(waters: Waters) -> Str {
+  :lagoon    => "Time slows while you learn"
+  :kelp      => "Steer wide, then trim"
+  :arches    => "Rock above, and no guide"
+  :vents     => "Currents lift and drag"
+  :grotto    => "Narrow, dark and long"
+  :uncharted => "A new reef every time"
+}
+
+pub fn Waters.next(self) -> Waters { Waters.all[(Int(self) + 1) % Waters.all.size] }

@@ -1,0 +1,81 @@
+/* A press goes through all of this to the sea, except on a button. */
+.hud, .message { position: absolute; pointer-events: none }
+
+.hud { inset: 14px 16px auto; display: flex; align-items: start; gap: 8px }
+
+.plaque {
+  margin: 0;
+  padding: 8px 14px;
+  border: 1px solid var(--edge);
+  border-radius: 14px;
+  background: var(--glass);
+}
+
+h1 { margin: 0; font-size: 1.1rem; line-height: 1.25; white-space: nowrap }
+
+.pearls { display: flex; gap: 5px; margin: 4px 0 2px }
+
+.pearl { width: 14px; height: 14px; border: 1.5px solid #fbf3df88; border-radius: 50% }
+
+.pearl.caught {
+  border: 0;
+  background: radial-gradient(circle at 35% 30%, #fff 25%, #f0cfe8 60%, #b98fc9);
+  box-shadow: 0 0 8px #fff9;
+}
+
+.pearl.missed {
+  border-color: var(--valve);
+  background: linear-gradient(135deg, transparent 42%, var(--valve) 42% 58%, transparent 58%);
+}
+
+.counts { display: flex; gap: 16px; margin-left: auto }
+dt { color: var(--brass); font-size: 0.75rem }
+dd { margin: 0; font-size: 1.05rem; font-weight: 700; font-variant-numeric: tabular-nums; white-space: nowrap }
+dd small { font-size: 0.75rem; font-weight: 400 }
+
+.round {
+  display: grid;
+  flex: none;
+  place-items: center;
+  width: 44px;
+  height: 44px;
+  padding: 0;
+  border: 1px solid var(--edge);
+  border-radius: 50%;
+  background: var(--glass);
+  color: var(--cream);
+  cursor: pointer;
+  pointer-events: auto;
+}
+
+.message { inset: auto 16px 20px calc(var(--dial) + 90px); display: grid; justify-items: center }
+
+.message p {
+  margin: 0;
+  padding: 9px 20px;
+  border: 1px solid var(--edge);
+  border-radius: 22px;
+  background: var(--glass);
+  font-size: 1.05rem;
+  text-align: center;
+}
+
+.message .urgent { background: var(--gold); color: var(--ink); font-weight: 800 }
+
+@media (min-width: 1100px) {
+  .message { right: calc(var(--dial) + 90px) }
+}
+
+@media (max-width: 560px) {
+  .hud { inset: 10px 8px auto; gap: 5px }
+  .plaque { padding: 6px 10px }
+  h1 { font-size: 0.85rem }
+  .pearls { gap: 3px }
+  .pearl { width: 11px; height: 11px }
+  .counts { gap: 10px }
+}
+
+@media (orientation: portrait) {
+  .message { inset: 80px 12px auto }
+  .message p { padding: 6px 14px; font-size: 0.9rem }
+}

@@ -1,0 +1,35 @@
+// What's written over the sea during a dive.
+import icons { Icon }
+import ./game
+
+live score = game.session.score()
+
+pub view Hud() {
+  <header class="hud">
+    <div class="plaque">
+      <h1>{game.session.chart.title()}</h1>
+      <div class="pearls" role="img" aria-label="{@score.pearls} of {@score.out_of} pearls">
+        for i in 0..@score.out_of {
+          fate = game.session.dive.fates.get(i)
+          <span class="pearl" class.caught={fate == :caught} class.missed={fate == :missed}></span>
+        }
+      </div>
+    </div>
+    <dl class="plaque counts">
+      <div><dt>"Presses"</dt><dd>"{@score.presses} " <small>"par {@score.par}"</small></dd></div>
+      <div><dt>"Scrapes"</dt><dd>"{@score.scrapes}"</dd></div>
+    </dl>
+    <button class="plain round" aria-label="Pause" on.click={game.pause()}>
+      <Icon name={icons.pause}/>
+    </button>
+  </header>
+  <div class="message" role="status">
+    if game.phase is :winding(_) and game.session.helm == :player {
+      <p>"Get ready. Space, a click or a tap presses the valve."</p>
+    } else if game.advice is some(advice) {
+      <p class.urgent={advice == :press_now}>{advice.words()}</p>
+    } else if game.session.helm == :pilot and game.phase != :finished {
+      <p>"The pilot is swimming the route that the pearls were laid on."</p>
+    }
+  </div>
+}

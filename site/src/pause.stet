@@ -1,0 +1,13 @@
+import widgets/dialog
+import ./game
+
+pub view PauseDialog() {
+  <dialog.Dialog aria-label="Paused" on.close={game.resume()}>
+    <h2>"Paused"</h2>
+    <footer>
+      <button on.click={game.show_menu()}>"All reefs"</button>
+      <button on.click={game.start_over(:player)}>"Start over"</button>
+      <button class="primary" autofocus on.click={game.resume()}>"Resume"</button>
+    </footer>
+  </dialog.Dialog>
+}

@@ -1,0 +1,17 @@
+// Steps that the page tests share.
+import test_tabs { BrowserTab, css, open_tab, wait }
+
+// Opens a reef, and waits until its dive has just begun. The frames are few, so tests are quick.
+pub fn dive_into(title: Str) -> BrowserTab {
+  tab = open_tab("/")
+  tab.resize(900, 560)
+  tab.set_frame_rate(10)
+  tab.click("Dive into {title}")
+  wait(1400ms)
+  tab
+}
+
+// What a press would do now, such as "Flood 6".
+pub fn order(tab: BrowserTab) -> Text { tab.texts(css(".order")).join("") }
+
+pub fn counts(tab: BrowserTab) -> List<Text> { tab.texts(css(".counts dd")) }
