@@ -6,6 +6,7 @@ import ./keys
 import ./menu { Menu }
 import ./paint/scene { paint_scene }
 import ./pause { PauseDialog }
+import ./results { ResultsDialog }
 
 view Page() {
   <main class="dark" on.keydown={keys.key_down(event)}>
@@ -23,6 +24,7 @@ view Page() {
       <Instruments/>
     }
     if game.phase == :paused { <PauseDialog/> }
+    if game.phase == :finished { <ResultsDialog/> }
   </main>
 }
 

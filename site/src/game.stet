@@ -15,7 +15,7 @@ const longest_frame = 0.1
 // A dive waits this long before it begins, so the second half of a double click is no press.
 const winding_seconds = 1.2
 
-// In the first reef, time slows to this pace while a press would catch the pearl.
+// In the first reef, time slows to this pace while the advice is to press.
 const coached_pace = 0.3
 
 // The named reefs are the same for everyone.
@@ -44,7 +44,7 @@ fn is_steering() -> Bool { @phase == :swimming and @session.helm == :player }
 pub fn pose() -> Pose {
   favored = match @advice {
     some(:wait_for(chamber)) => some(chamber)
-    some(:press_now) => some(@session.dive.shell.number_of(@session.dive.shell.valve))
+    some(:press_now | :close_in) => some(@session.dive.shell.number_of(@session.dive.shell.valve))
     else => none
   }
 
@@ -122,7 +122,8 @@ fn run_frame(seconds: F64) {
 }
 
 fn pace() -> F64 {
-  if @session.chart.waters == :lagoon and @advice == :press_now { coached_pace } else { 1.0 }
+  is_coached = @session.chart.waters == :lagoon and @advice is some(:press_now | :close_in)
+  if is_coached { coached_pace } else { 1.0 }
 }
 
 fn swim(seconds: F64) {

@@ -27,7 +27,7 @@ pub view Hud() {
     if game.phase is :winding(_) and game.session.helm == :player {
       <p>"Get ready. Space, a click or a tap presses the valve."</p>
     } else if game.advice is some(advice) {
-      <p class.urgent={advice == :press_now}>{advice.words()}</p>
+      <p class.urgent={advice is :press_now | :close_in}>{advice.words()}</p>
     } else if game.session.helm == :pilot and game.phase != :finished {
       <p>"The pilot is swimming the route that the pearls were laid on."</p>
     }

@@ -25,6 +25,7 @@ h1 {
   font-size: clamp(2.4rem, min(12vh, 16vw), 6rem);
   font-weight: 700;
   line-height: 0.95;
+  letter-spacing: 0;
 }
 
 h1 small {
@@ -43,6 +44,7 @@ nav { display: grid; grid-template-columns: repeat(6, 1fr); gap: 12px }
 .reef {
   position: relative;
   display: grid;
+  grid-template-columns: 1fr;
   align-content: space-between;
   gap: 2px;
   padding: 14px 14px 12px;

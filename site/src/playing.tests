@@ -15,3 +15,20 @@ pub fn dive_into(title: Str) -> BrowserTab {
 pub fn order(tab: BrowserTab) -> Text { tab.texts(css(".order")).join("") }
 
 pub fn counts(tab: BrowserTab) -> List<Text> { tab.texts(css(".counts dd")) }
+
+// Presses whenever the page says to, until the results are shown, and counts the presses.
+pub fn follow_the_advice(tab: BrowserTab) -> Int {
+  var presses = 0
+  for _ in 0..600 {
+    screen = tab.screen()
+    if screen.contains("All reefs") { return presses }
+    if screen.contains("Press now") {
+      tab.press("space")
+      presses += 1
+    }
+
+    wait(300ms)
+  }
+
+  panic("the dive didn't end")
+}

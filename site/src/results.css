@@ -1,0 +1,14 @@
+.results { width: min(36rem, 100vw - 20px); max-width: none }
+
+figure { margin: 0 }
+canvas { display: block; width: 100%; height: clamp(70px, 21vh, 160px); border-radius: 10px }
+
+figcaption { display: flex; gap: 18px; margin-top: 6px; font-size: 0.8rem }
+figcaption span::before { content: ""; display: inline-block; width: 20px; margin-right: 6px; vertical-align: middle }
+.yours::before { border-top: 3px solid var(--valve) }
+.pilots::before { border-top: 3px dotted var(--gold) }
+
+ul { display: grid; gap: 8px; padding: 0; list-style: none }
+li { display: flex; align-items: center; gap: 10px; margin: 0; color: #fbf3dfaa }
+li.earned { color: var(--cream); font-weight: 600 }
+li small { margin-left: auto; font-weight: 400; white-space: nowrap }
