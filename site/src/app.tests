@@ -12,7 +12,7 @@ test "the menu lists every reef, and Space dives into the first" {
 }
 
 test "each way of pressing is one press, of the chamber that the valve is in" {
-  tab = dive_into("Glass Lagoon")
+  tab = dive_into("Rose Arches")
   expect order(tab) == "Drain 7"
   match each("space", "enter", "sea", "dial") {
     "sea" => tab.click(css("#sea"))
@@ -20,9 +20,18 @@ test "each way of pressing is one press, of the chamber that the valve is in" {
     key => tab.press(key)
   }
 
-  expect order(tab) == "Flood 7" and counts(tab) == ["1 par 7", "0"]
+  expect order(tab) == "Flood 7" and counts(tab) == ["1 par 10", "0"]
   wait(500ms)
   expect order(tab) == "Flood 6"
+}
+
+test "a wrong press is met with advice to undo it, and only the first reef slows down for that" {
+  (title, later) = each(("Glass Lagoon", "Flood 7"), ("Kelp Gardens", "Flood 6"))
+  tab = dive_into(title)
+  tab.press("space")
+  expect tab.is_visible("Press now, to get closer!")
+  wait(500ms)
+  expect order(tab) == later
 }
 
 test "a key that's held down is one press" {

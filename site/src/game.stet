@@ -18,16 +18,13 @@ const winding_seconds = 1.2
 // In the first reef, time slows to this pace while the advice is to press.
 const coached_pace = 0.3
 
-// The named reefs are the same for everyone.
-const named_seed = 1
-
 // The pilot swims behind the menu.
 pub type Phase = menu | winding(seconds_left: F64) | swimming | paused | finished
 
 pub live logbook = storage.slot("nautilus-logbook", Logbook {})
 
 pub var phase = Phase.menu
-pub var session = Session(Frozen.of(Chart.survey(:lagoon, named_seed)), :pilot)
+pub var session = Session(usual_chart(:lagoon), :pilot)
 pub var scenery = Scenery(@session)
 
 pub live forecast = Forecast(@session.dive, @session.chart.reef(), @session.chart.waters.sight)
@@ -51,8 +48,10 @@ pub fn pose() -> Pose {
   Pose { time: @scenery.time, newness: @scenery.newness, favored }
 }
 
+fn usual_chart(waters: Waters) -> Frozen<Chart> { Frozen.of(Chart.survey(waters, waters.seed)) }
+
 pub fn dive_into(waters: Waters) {
-  seed = if waters == :uncharted { 1 + Random.below(99_999) } else { named_seed }
+  seed = if waters == :uncharted { 1 + Random.below(99_999) } else { waters.seed }
   begin(Frozen.of(Chart.survey(waters, seed)), :player)
 }
 
@@ -136,9 +135,7 @@ fn show_off(seconds: F64) {
   if Window.matches_media("(prefers-reduced-motion: reduce)") { return }
 
   swim(seconds)
-  if @session.is_over() {
-    load(Frozen.of(Chart.survey(@session.chart.waters.next(), named_seed)), :pilot)
-  }
+  if @session.is_over() { load(usual_chart(@session.chart.waters.next()), :pilot) }
 }
 
 fn finish() {

@@ -21,7 +21,10 @@ pub fn paint_roof(pen: Pen, camera: Camera, reef: Reef, colors: Colors) {
   if reef.roof.depths.size == 1 { return }
 
   edge = edge_of(reef.roof, camera)
-  trace_curve(pen, edge + bottom_corners(camera).map(corner => Vector { ..corner, y: -2000.0 }))
+  trace_curve(
+    pen,
+    edge + bottom_corners(camera).map(corner => Vector { ..corner, y: camera.corner.y - 2000.0 }),
+  )
   shade_down(pen, -120.0, 380.0, [colors.bedrock, colors.rock])
   pen.fill()
   paint_layers(pen, edge, -1.0, colors)

@@ -44,6 +44,7 @@ fn follow_advice(chart: Chart, moment: Int) -> Dive {
 }
 
 test "the advice clears each guided reef, whether it's taken early or late in a beat" {
-  chart = Chart.survey(each(Waters.all.filter(waters => waters.is_guided())), 1)
+  waters = each(Waters.all.filter(it => it.is_guided()))
+  chart = Chart.survey(waters, each(1, waters.seed))
   expect follow_advice(chart, each(2, 8, 14, 20, 26)).pearls_caught() == chart.waters.pearls
 }

@@ -75,7 +75,8 @@ fn follow_the_lines(chart: Chart) -> Dive {
 }
 
 test "following the lines catches every pearl, and doing nothing catches two at most" {
-  chart = Chart.survey(each(Waters.all), 1)
+  waters = each(Waters.all)
+  chart = Chart.survey(waters, each(1, waters.seed))
   expect follow_the_lines(chart).pearls_caught() == chart.waters.pearls
   expect Route { reef: chart.reef(), presses: [] }.replay().end.pearls_caught() <= 2
 }

@@ -5,14 +5,15 @@ pub type Cover = open | arches | cave
 
 // `leg_presses` is the most that the pilot presses between two pearls, `clearance` is the least gap
 // between its shell and the rock, and `sight` is how many seconds ahead the player's forecast runs.
+// A named reef's `seed` makes it the same for everyone, and was picked for the shape of its route.
 pub table Waters | title: Str | pearls: Int | leg_presses: Int | cover: Cover | has_vents: Bool
-    | clearance: F64 | sight: Int {
-  lagoon    | "Glass Lagoon"   | 4 | 2 | :open   | false | 130.0 | 9
-  kelp      | "Kelp Gardens"   | 5 | 2 | :open   | false | 100.0 | 8
-  arches    | "Rose Arches"    | 6 | 2 | :arches | false | 90.0  | 7
-  vents     | "Ember Vents"    | 7 | 2 | :open   | true  | 80.0  | 7
-  grotto    | "Lantern Grotto" | 8 | 3 | :cave   | false | 70.0  | 6
-  uncharted | "Uncharted"      | 8 | 2 | :arches | true  | 85.0  | 7
+    | clearance: F64 | sight: Int | seed: Int {
+  lagoon    | "Glass Lagoon"   | 4 | 2 | :open   | false | 130.0 | 9 | 1
+  kelp      | "Kelp Gardens"   | 5 | 2 | :open   | false | 100.0 | 8 | 7
+  arches    | "Rose Arches"    | 6 | 2 | :arches | false | 90.0  | 7 | 13
+  vents     | "Ember Vents"    | 7 | 2 | :open   | true  | 80.0  | 7 | 11
+  grotto    | "Lantern Grotto" | 8 | 3 | :cave   | false | 70.0  | 6 | 7
+  uncharted | "Uncharted"      | 8 | 2 | :arches | true  | 85.0  | 7 | 1
 }
 
 // In the first reefs, the page says which chamber to wait for. After that, there are only the
