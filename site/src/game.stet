@@ -8,6 +8,8 @@ import ./rules/logbook { Logbook }
 import ./rules/session { Event, Helm, Session }
 import ./rules/waters { Waters }
 import ./scenery { Scenery }
+import ./settings
+import ./sound
 
 // A frame that takes longer than this slows the game, and doesn't skip a chamber.
 const longest_frame = 0.1
@@ -17,6 +19,7 @@ const winding_seconds = 1.2
 
 // In the first reef, time slows to this pace while the advice is to press.
 const coached_pace = 0.3
+const slow_pace = 0.6
 
 // The pilot swims behind the menu.
 pub type Phase = menu | winding(seconds_left: F64) | swimming | paused | finished
@@ -59,6 +62,7 @@ pub fn dive_into(waters: Waters) {
 pub fn start_over(helm: Helm) { begin(@session.chart, helm) }
 
 fn begin(chart: Frozen<Chart>, helm: Helm) {
+  sound.wake()
   load(chart, helm)
   @phase = :winding(winding_seconds)
 }
@@ -86,7 +90,10 @@ pub fn press() {
   if @session.press() is some(event) { announce(event) }
 }
 
-fn announce(event: Event) { @scenery.notice(event, @session) }
+fn announce(event: Event) {
+  @scenery.notice(event, @session)
+  if settings.has_sound and @phase != :menu { sound.play(event, @session.dive.shell) }
+}
 
 task pause_when_left {
   loop {
@@ -122,7 +129,7 @@ fn run_frame(seconds: F64) {
 
 fn pace() -> F64 {
   is_coached = @session.chart.waters == :lagoon and @advice is some(:press_now | :close_in)
-  if is_coached { coached_pace } else { 1.0 }
+  if is_coached { coached_pace } else if settings.is_slow { slow_pace } else { 1.0 }
 }
 
 fn swim(seconds: F64) {

@@ -73,6 +73,7 @@ dd small { font-size: 0.75rem; font-weight: 400 }
   .pearls { gap: 3px }
   .pearl { width: 11px; height: 11px }
   .counts { gap: 10px }
+  .sound { display: none }
 }
 
 @media (orientation: portrait) {

@@ -1,6 +1,7 @@
 // What's written over the sea during a dive.
 import icons { Icon }
 import ./game
+import ./settings
 
 live score = game.session.score()
 
@@ -19,6 +20,13 @@ pub view Hud() {
       <div><dt>"Presses"</dt><dd>"{@score.presses} " <small>"par {@score.par}"</small></dd></div>
       <div><dt>"Scrapes"</dt><dd>"{@score.scrapes}"</dd></div>
     </dl>
+    <button
+      class="plain round sound"
+      aria-label={if settings.has_sound { "Mute" } else { "Unmute" }}
+      on.click={settings.toggle_sound()}
+    >
+      <Icon name={if settings.has_sound { icons.volume_2 } else { icons.volume_x }}/>
+    </button>
     <button class="plain round" aria-label="Pause" on.click={game.pause()}>
       <Icon name={icons.pause}/>
     </button>

@@ -1,12 +1,14 @@
 // The keyboard.
 import widgets/shortcuts { Command }
 import ./game
+import ./settings
 
-pub type Shortcut = pause | start_over
+pub type Shortcut = pause | start_over | toggle_sound
 
 pub const commands: List<Command<Shortcut>> = [
   Command { id: Shortcut.pause, label: "Pause", keys: "escape" },
   Command { id: Shortcut.start_over, label: "Start over", keys: "r" },
+  Command { id: Shortcut.toggle_sound, label: "Sound on or off", keys: "m" },
 ]
 
 var listener = shortcuts.Listener()
@@ -30,6 +32,7 @@ pub fn key_down(event: KeyEvent) {
   match @listener.press(event, commands) {
     some(:pause) => game.pause()
     some(:start_over) => game.start_over(:player)
+    some(:toggle_sound) => settings.toggle_sound()
     none => {}
   }
 }

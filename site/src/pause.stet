@@ -1,9 +1,11 @@
 import widgets/dialog
 import ./game
+import ./settings { Switches }
 
 pub view PauseDialog() {
   <dialog.Dialog aria-label="Paused" on.close={game.resume()}>
     <h2>"Paused"</h2>
+    <Switches/>
     <footer>
       <button on.click={game.show_menu()}>"All reefs"</button>
       <button on.click={game.start_over(:player)}>"Start over"</button>
