@@ -37,7 +37,7 @@ h1 small {
   text-transform: uppercase;
 }
 
-header p { max-width: 27rem; margin: 0 0 6px; font-size: clamp(0.9rem, 2.4vh, 1.1rem); line-height: 1.45 }
+.pitch p { max-width: 27rem; margin: 0 0 10px; font-size: clamp(0.9rem, 2.4vh, 1.1rem); line-height: 1.45 }
 
 nav { display: grid; grid-template-columns: repeat(6, 1fr); gap: 12px }
 

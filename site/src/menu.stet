@@ -1,6 +1,7 @@
 // The first screen, where a reef is chosen.
 import icons { Icon }
 import ./game
+import ./help { HelpButton }
 import ./rules/logbook { Star }
 import ./rules/waters { Waters, blurb }
 
@@ -8,10 +9,13 @@ pub view Menu() {
   <div class="menu">
     <header>
       <h1><small>"The Clockwork "</small>"Nautilus"</h1>
-      <p>
-        "A valve tours the chambers of a brass shell. One press floods or drains the chamber "
-        "that it's passing, and that's all the steering you get."
-      </p>
+      <div class="pitch">
+        <p>
+          "A valve tours the chambers of a brass shell. One press floods or drains the chamber "
+          "that it's passing, and that's all the steering you get."
+        </p>
+        <HelpButton/>
+      </div>
     </header>
     <nav aria-label="Reefs">
       for waters in Waters.all { <ReefCard waters={waters}/> }

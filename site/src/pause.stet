@@ -1,11 +1,13 @@
 import widgets/dialog
 import ./game
+import ./help { HelpButton }
 import ./settings { Switches }
 
 pub view PauseDialog() {
   <dialog.Dialog aria-label="Paused" on.close={game.resume()}>
     <h2>"Paused"</h2>
     <Switches/>
+    <div><HelpButton/></div>
     <footer>
       <button on.click={game.show_menu()}>"All reefs"</button>
       <button on.click={game.start_over(:player)}>"Start over"</button>

@@ -1,0 +1,19 @@
+.help-button { border: 1px solid var(--edge); background: var(--glass); color: var(--cream); text-shadow: none }
+
+.help { width: min(35rem, 100vw - 20px); max-width: none; text-shadow: none }
+h2 { outline: none }
+p { color: var(--cream); font-size: 0.95rem; line-height: 1.5 }
+
+.legend { display: grid; gap: 7px; padding: 12px 14px; border-radius: 12px; background: #12486388; list-style: none }
+.legend li { display: flex; align-items: center; gap: 12px; margin: 0 }
+
+.line, .cross { flex: none; width: 44px }
+.present { border-top: 4px dotted #fff }
+.pressed { border-top: 4px solid var(--valve) }
+.later { border-top: 2px solid #fff8 }
+.catching { border-top: 4px solid var(--gold) }
+
+/* A phone has no keys to list. */
+@media (pointer: coarse) {
+  .keys { display: none }
+}

@@ -1,0 +1,42 @@
+// The explanation, and the button that opens it.
+import icons { Icon }
+import widgets/dialog
+import widgets/shortcuts
+import ./keys
+
+pub view HelpButton() {
+  var is_open = false
+
+  <button class="help-button" on.click={@is_open = true}>
+    <Icon name={icons.book_open}/>
+    "How it works"
+  </button>
+  if @is_open {
+    <dialog.Dialog class="help" aria-label="How it works" on.close={@is_open = false}>
+      <h2 tabindex="-1" autofocus>"How it works"</h2>
+      <p>
+        "The jet pulses by itself, and the nautilus swims shell first. The red valve runs from the "
+        "largest chamber to the smallest. Press " <kbd>"Space"</kbd> ", click or tap to flood or "
+        "drain the one that it's in."
+      </p>
+      <p>
+        "Water makes the shell sink, and tips it toward the side that the water is on, which aims "
+        "the jet. Steer with the large chambers and trim with the small. Each pearl adds a large, "
+        "empty chamber, so be ready to rise."
+      </p>
+      <Legend/>
+      <shortcuts.Sheet commands={keys.commands} class="keys"/>
+      <footer><button class="primary" on.click={@is_open = false}>"Got it"</button></footer>
+    </dialog.Dialog>
+  }
+}
+
+view Legend() {
+  <ul class="legend">
+    <li><span class="line present"></span>"Where you're going now"</li>
+    <li><span class="line pressed"></span>"Where a press right now would send you"</li>
+    <li><span class="line later"></span>"A press when the valve reaches that number"</li>
+    <li><span class="line catching"></span>"A course that catches the pearl"</li>
+    <li><Icon name={icons.x} class="cross"/>"Where you'd scrape the rock"</li>
+  </ul>
+}
