@@ -11,7 +11,7 @@
   --glass: #061826d9;
   --edge: #e2b25a55;
   --font-heading: "Iowan Old Style", "Palatino Linotype", Palatino, Georgia, serif;
-  --dial: clamp(130px, 33vh, 300px);
+  --dial: clamp(130px, min(33vh, 21vw), 300px);
   background: var(--ink);
 }
 
@@ -37,6 +37,9 @@ dialog {
   color: var(--cream);
 }
 
-dialog h2 { font-size: 1.7rem }
+dialog h2 { font: 700 1.8rem/1.15 var(--font-heading); letter-spacing: 0 }
+dialog button:not(.primary) { border: 1px solid var(--edge); background: #12486355; color: var(--cream) }
+dialog button:not(.primary):hover { background: #124863 }
+dialog kbd { border-color: var(--edge); color: var(--gold) }
 dialog footer { flex-wrap: wrap }
 dialog::backdrop { background: #06182666 }

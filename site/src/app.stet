@@ -9,7 +9,7 @@ import ./pause { PauseDialog }
 import ./results { ResultsDialog }
 
 view Page() {
-  <main class="dark" on.keydown={keys.key_down(event)}>
+  <main class="dark" on.keydown={keys.key_down(event)} on.keyup={keys.key_up(event)}>
     <canvas
       id="sea"
       role="img"

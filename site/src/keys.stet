@@ -13,6 +13,11 @@ pub const commands: List<Command<Shortcut>> = [
 
 var listener = shortcuts.Listener()
 
+// Some browsers click the focused button when Space comes up, whatever became of its keydown.
+pub fn key_up(event: KeyEvent) {
+  if event.key == " " and game.phase is :swimming | :winding(_) { event.prevent_default() }
+}
+
 pub fn key_down(event: KeyEvent) {
   if game.phase == :menu { return }
 

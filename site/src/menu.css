@@ -13,7 +13,7 @@
 header {
   display: flex;
   flex-wrap: wrap;
-  align-items: end;
+  align-items: start;
   justify-content: space-between;
   gap: 8px 40px;
   text-shadow: 0 2px 12px #061826cc;
@@ -37,7 +37,7 @@ h1 small {
   text-transform: uppercase;
 }
 
-.pitch p { max-width: 27rem; margin: 0 0 10px; font-size: clamp(0.9rem, 2.4vh, 1.1rem); line-height: 1.45 }
+.pitch p { max-width: 27rem; margin: 0 0 10px; font-size: clamp(0.9rem, min(2.4vh, 3.8vw), 1.1rem); line-height: 1.45 }
 
 nav { display: grid; grid-template-columns: repeat(6, 1fr); gap: 12px }
 

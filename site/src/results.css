@@ -1,5 +1,7 @@
 .results { width: min(36rem, 100vw - 20px); max-width: none }
 
+hgroup p { color: var(--cream) }
+
 figure { margin: 0 }
 canvas { display: block; width: 100%; height: clamp(70px, 21vh, 160px); border-radius: 10px }
 
@@ -8,7 +10,7 @@ figcaption span::before { content: ""; display: inline-block; width: 20px; margi
 .yours::before { border-top: 3px solid var(--valve) }
 .pilots::before { border-top: 3px dotted var(--gold) }
 
-ul { display: grid; gap: 8px; padding: 0; list-style: none }
+ul { display: grid; gap: 8px; margin: 14px 0 0; padding: 14px 0 0; border-top: 1px solid var(--edge); list-style: none }
 li { display: flex; align-items: center; gap: 10px; margin: 0; color: #fbf3dfaa }
 li.earned { color: var(--cream); font-weight: 600 }
 li small { margin-left: auto; font-weight: 400; white-space: nowrap }

@@ -1,9 +1,11 @@
 // Which part of the sea a screen shows.
 import ../rules/vector { Vector }
 
-// A screen shows at least this much, so that the shell and the next pearl are both in it.
-const least_width = 900.0
-const least_height = 800.0
+// A screen shows at least this much, so that the shell and the next pearl are both in it. That
+// includes room for the dial, which is behind the shell on a wide screen and below the reef on a
+// tall one.
+const least_if_wide = Vector { x: 1150.0, y: 800.0 }
+const least_if_tall = Vector { x: 900.0, y: 1600.0 }
 
 const highest_top = -80.0
 const lowest_bottom = 910.0
@@ -13,7 +15,8 @@ pub data Camera { corner: Vector, size: Vector, scale: F64 }
 
 // `focus` has the shell's place along the reef, and the depth that matters most.
 pub fn Camera.new(screen: Vector, focus: Vector) -> Camera {
-  scale = max(min(screen.x / least_width, screen.y / least_height), 0.01)
+  least = if screen.x > screen.y { least_if_wide } else { least_if_tall }
+  scale = max(min(screen.x / least.x, screen.y / least.y), 0.01)
   size = screen / scale
 
   // A wide screen keeps the shell clear of the dial, and a narrow one spends its width on what's

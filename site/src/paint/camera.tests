@@ -4,6 +4,7 @@ test "every screen shows the shell, and a pearl a whole leg ahead at any depth" 
     Vector { x: 390.0, y: 844.0 },
     Vector { x: 844.0, y: 390.0 },
     Vector { x: 900.0, y: 800.0 },
+    Vector { x: 768.0, y: 1024.0 },
     Vector { x: 3440.0, y: 1440.0 },
   )
   shell = Vector { x: 2000.0, y: each(14.0, 400.0, 820.0) }

@@ -9,28 +9,37 @@ const white = "#ffffff"
 // A barb's number goes this many points along it, by when it has parted from the spine.
 const label_point = 24
 
-pub fn paint_forecast(pen: Pen, forecast: Forecast, chamber: Int) {
+pub fn paint_forecast(pen: Pen, forecast: Forecast, chamber: Int, boldness: F64) {
   // A shell that's on course needs no advice, so the barbs step back.
   is_on_course = forecast.unpressed.catches_pearl()
   emphasis = if is_on_course { 0.35 } else { 1.0 }
 
-  for branch in forecast.later { paint_branch(pen, branch, emphasis) }
-  paint_spine(pen, forecast.unpressed)
+  for branch in forecast.later { paint_branch(pen, branch, emphasis, boldness) }
+  paint_spine(pen, forecast.unpressed, boldness)
 
   color = if forecast.is_time_to_press() { gold } else { valve_color }
-  if forecast.is_time_to_press() { paint_course(pen, forecast.pressed, gold, 0.25, 16.0) }
-  paint_course(pen, forecast.pressed, color, 0.3 + 0.7 * emphasis, 4.5)
+  if forecast.is_time_to_press() {
+    paint_course(pen, forecast.pressed, gold, 0.25, 16.0 * boldness)
+  }
+
+  paint_course(pen, forecast.pressed, color, 0.3 + 0.7 * emphasis, 4.5 * boldness)
   paint_scrape(pen, forecast.pressed, color)
-  paint_number(pen, forecast.pressed, chamber, color, 14.0)
+  paint_number(pen, forecast.pressed, chamber, color, 14.0 * boldness)
 }
 
-fn paint_branch(pen: Pen, branch: Branch, emphasis: F64) {
+fn paint_branch(pen: Pen, branch: Branch, emphasis: F64, boldness: F64) {
   is_promising = branch.course.catches_pearl() and emphasis == 1.0
   color = if is_promising { gold } else { white }
-  opacity = if is_promising { 0.85 } else { emphasis * (0.42 - 0.04 * F64(branch.beats_away)) }
-  paint_course(pen, branch.course, color, opacity, if is_promising { 2.6 } else { 1.6 })
+  opacity = if is_promising { 0.85 } else { emphasis * (0.52 - 0.04 * F64(branch.beats_away)) }
+  paint_course(
+    pen,
+    branch.course,
+    color,
+    opacity,
+    boldness * (if is_promising { 2.6 } else { 1.6 }),
+  )
   pen.global_alpha = min(opacity * 2.0, 1.0)
-  paint_number(pen, branch.course, branch.chamber, color, 10.5)
+  paint_number(pen, branch.course, branch.chamber, color, 10.5 * boldness)
   pen.global_alpha = 1.0
 }
 
@@ -53,12 +62,12 @@ fn paint_course(pen: Pen, course: Course, color: Str, opacity: F64, width: F64) 
 }
 
 // The dots are a fixed time apart, so they bunch up between the jet's pulses.
-fn paint_spine(pen: Pen, course: Course) {
+fn paint_spine(pen: Pen, course: Course, boldness: F64) {
   color = if course.catches_pearl() { gold } else { white }
   points = shown(course)
   for i in 1..points.size {
     to_go = if course.catches_pearl() { 12 } else { points.size - i }
-    disc(pen, points[i], 2.4, faded(color, F64(to_go) / 12.0))
+    disc(pen, points[i], 2.4 * boldness, faded(color, F64(to_go) / 12.0))
   }
 
   paint_scrape(pen, course, white)

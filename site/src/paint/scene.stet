@@ -35,7 +35,9 @@ pub fn paint_scene(pen: Pen, session: Session, forecast: Forecast, scenery: Scen
     paint_lock(pen, pearl, time)
   }
 
-  paint_forecast(pen, forecast, dive.shell.number_of(dive.shell.valve))
+  // A small screen gets bolder lines, so that they can still be read.
+  boldness = (0.7 / camera.scale).clamp(1.0, 1.6)
+  paint_forecast(pen, forecast, dive.shell.number_of(dive.shell.valve), boldness)
   paint_pearls(pen, camera, reef, dive, time)
   paint_specks(pen, scenery.specks, colors)
   paint_nautilus(pen, dive, session.position(), dive.radius(), pose)
