@@ -1,4 +1,4 @@
-import test_tabs { css, open_tab, wait }
+import test_tabs { css, open_blank_tab, open_tab, wait }
 import ./playing { counts, dive_into, order }
 
 with test_tabs
@@ -100,4 +100,30 @@ test "an uncharted reef stays the same for another try, and is new from the menu
 test "only the first reefs give advice" {
   (title, advice) = each(("Kelp Gardens", 1), ("Rose Arches", 0))
   expect dive_into(title).count(css(".message p")) == advice
+}
+
+test "a tap on a phone is one press" {
+  tab = open_blank_tab()
+  tab.add_touch_screen()
+  tab.resize(390, 800)
+  tab.set_frame_rate(10)
+  tab.visit("/")
+  tab.tap("Dive into Rose Arches")
+  wait(1400ms)
+  tab.tap("Press the valve")
+  expect order(tab) == "Flood 7" and counts(tab) == ["1 par 10", "0"]
+}
+
+test "another tab's logbook is shown, and one that can't be read loads as empty" {
+  tab = open_tab("/")
+  tab.store(:local, "nautilus-logbook", `{"entries":{"kelp":{"pearls":3}}}`)
+  expect tab.texts(css(".tally"))[..2] == ["0/4 pearls", "3/5 pearls"]
+  tab.store(:local, "nautilus-logbook", "barnacles")
+  tab.reload()
+  expect tab.texts(css(".tally"))[..2] == ["0/4 pearls", "0/5 pearls"]
+}
+
+test "nothing breaks under random clicks and keys" {
+  set_time_limit(120s)
+  dive_into("Uncharted").run_random_steps(40)
 }

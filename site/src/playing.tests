@@ -1,5 +1,6 @@
 // Steps that the page tests share.
 import test_tabs { BrowserTab, css, open_tab, wait }
+import ./rules/vector { Vector }
 
 // Opens a reef, and waits until its dive has just begun. The frames are few, so tests are quick.
 pub fn dive_into(title: Str) -> BrowserTab {
@@ -31,4 +32,10 @@ pub fn follow_the_advice(tab: BrowserTab) -> Int {
   }
 
   panic("the dive didn't end")
+}
+
+// A pixel's color, written as "#rrggbb".
+pub fn color_at(tab: BrowserTab, selector: Str, point: Vector) -> Text {
+  color = tab.color_at(css(selector), point.x, point.y)
+  "#{color.r.hex(2)}{color.g.hex(2)}{color.b.hex(2)}"
 }
