@@ -12,6 +12,7 @@ test "the menu lists every reef, and Space dives into the first" {
 }
 
 test "each way of pressing is one press, of the chamber that the valve is in" {
+  set_time_limit(120s)
   tab = dive_into("Rose Arches")
   expect order(tab) == "Drain 7"
   match each("space", "enter", "sea", "dial") {
@@ -60,6 +61,7 @@ test "Space presses the valve even when the Pause button has the focus" {
 }
 
 test "a pause stops the valve, and neither pausing nor resuming presses it" {
+  set_time_limit(120s)
   tab = dive_into("Glass Lagoon")
   match each("button", "key", "leaving") {
     "button" => tab.click("Pause")

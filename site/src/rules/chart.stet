@@ -40,7 +40,7 @@ pub fn Chart.title(self) -> Text {
 
 pub fn Chart.reef(self) -> read Reef { @route.reef }
 
-// The number of presses that the pilot needed.
+// The number of presses that the pilot used.
 pub fn Chart.par(self) -> Int { @route.presses.size }
 
 fn propose(waters: Waters, edit rng: Rng) -> Route? {

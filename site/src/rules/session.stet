@@ -40,6 +40,11 @@ pub fn Session.press(edit self) -> Event? {
   claim (result is none) == (@helm == :pilot or old @is_over())
   claim if result is none { identical(self, old self) }
   claim if result is not none { @dive.presses == old @dive.presses + 1 }
+  claim @dive.shell.fills.size == old @dive.shell.fills.size
+  claim every place, fill in @dive.shell.fills {
+    (fill != (old @dive.shell.fills)[place])
+      == (result is not none and place == old @dive.shell.valve)
+  }
 
   if @helm == :pilot or @is_over() { return none }
   @work_valve()
