@@ -49,10 +49,10 @@ each pearl caught.
 
 **Pearls lie along a route that the page has already swum.** A pilot swims open water with the
 player's own physics, and drops pearls where it has been. The rock is then grown round its track.
-Every finished reef is checked by swimming those presses again, and it's proved that no chart can be
-made unless that reaches the finish with every pearl and no scrape. That the search finds such a
-reef, and that the pearls are within 20 units of the final track, are only tested. The route starts
-from the start, so after a mistake a pearl may be out of reach. "Watch the pilot" plays it.
+Every finished reef is checked by swimming those presses again. It's proved that no chart can be
+made unless that swim passes within 15 units of each pearl (a new shell's radius is 44), catches them
+all, and reaches the finish without a scrape. That the search finds such a reef is only tested. The
+route begins at the start, so after a mistake a pearl may be out of reach. "Watch the pilot" plays it.
 
 It's also proved that no star is earned without every pearl, and that recording a dive never takes
 a star or a best score away.

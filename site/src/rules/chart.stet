@@ -4,10 +4,15 @@ import ./carving { carve_floor, carve_roof }
 import ./dive { start }
 import ./pilot { Route, explore }
 import ./reef { Reef, Vent }
+import ./vector { Vector }
 import ./waters { Waters }
 
 const most_attempts = 500
 const vent_spacing = 900.0
+
+// A pearl's new chamber bends the track a little before the shell's middle gets to the pearl. This
+// is how far it may stray, which is about a third of the smallest shell's radius.
+const most_stray = 15.0
 
 // Only this file can make a chart, and the page dives nothing else.
 pub type Chart { pub readonly waters: Waters, pub readonly seed: Int, pub readonly route: Route }
@@ -16,6 +21,11 @@ pub type Chart { pub readonly waters: Waters, pub readonly seed: Int, pub readon
   claim @route.replay().end.is_over(@route.reef)
   claim @route.replay().end.pearls_caught() == @waters.pearls
   claim @route.replay().end.scrapes == 0
+  claim every pearl in @route.reef.pearls { is_on_track(pearl, @route.replay().track) }
+
+fn is_on_track(pearl: Vector, track: [Vector]) -> Bool {
+  track.any(point => (point - pearl).length() < most_stray)
+}
 
 // The same waters and seed always give the same chart.
 pub fn Chart.survey(waters: Waters, seed: Int) -> Chart {
@@ -24,7 +34,9 @@ pub fn Chart.survey(waters: Waters, seed: Int) -> Chart {
   var rng = random.stream(seed, Int(waters))
   for _ in 0..most_attempts {
     route = propose(waters, edit rng) else continue
-    end = route.replay().end
+    replay = route.replay()
+    if not route.reef.pearls.all(pearl => is_on_track(pearl, replay.track)) { continue }
+    end = replay.end
     has_every_pearl = end.pearls_caught() == waters.pearls == route.reef.pearls.size
     if has_every_pearl and end.scrapes == 0 and end.is_over(route.reef) {
       return Chart { waters, seed, route }

@@ -6,7 +6,7 @@ test "any seed gives a chart, whose pearls lie on its pilot's track" (waters: Wa
   set_time_limit(120s)
   chart = Chart.survey(waters, seed)
   track = chart.route.replay().track
-  for pearl in chart.reef().pearls { expect track.any(point => (point - pearl).length() < 20.0) }
+  for pearl in chart.reef().pearls { expect track.any(point => (point - pearl).length() < 15.0) }
 }
 
 test "a seed gives the same reef each time, and another seed gives another" {
