@@ -1,4 +1,4 @@
-import ./dive { Dive }
+import ./dive { Dive, Fate }
 import ./pilot { follow }
 import ./shell { ticks_per_beat }
 
@@ -42,4 +42,27 @@ test "however it's steered, the shell stays out of the rock and reaches the fini
   }
 
   expect dive.fates.size == chart.waters.pearls
+}
+
+// This knows nothing of which pearl is next. It looks at them all on every tick, so it would see
+// one that's touched out of turn, or after it has been written off.
+test "the pearls that are caught are just those that the shell ever touches" (seed: u16) {
+  set_time_limit(120s)
+  chart = Chart.survey(:uncharted, seed)
+  reef = chart.reef()
+
+  // The pilot's presses come a little early or late, so that there are near misses.
+  var rng = random.new(seed), dive = Dive(), is_touched = List.filled(reef.pearls.size, false)
+  presses = chart.route.presses.map(tick => tick + rng.below(35) - 17)
+  while not dive.is_over(reef) {
+    touching = 44.0 + 2.0 * F64(is_touched.count(it => it)) + 11.0
+    follow(edit dive, reef, presses)
+    for i, pearl in reef.pearls {
+      (across, down) = (pearl.x - dive.body.position.x, pearl.y - dive.body.position.y)
+      if across * across + down * down <= touching * touching { is_touched[i] = true }
+    }
+  }
+
+  expect dive.fates == is_touched.map(it => if it { Fate.caught } else { :missed })
+  expect dive.shell.fills.size == 7 + is_touched.count(it => it)
 }

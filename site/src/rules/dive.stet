@@ -68,6 +68,17 @@ pub fn Dive.advance(edit self, reef: Reef) {
   // The next pearl is caught just when the shell has come to touch it.
   claim (@pearls_caught() > old @pearls_caught())
     == (old @next_pearl(reef) is some(pearl) and (pearl - @body.position).length() <= old @reach())
+
+  // It stays the next pearl until it's caught, or until the whole shell has gone past the whole of
+  // it. What became of the earlier ones never changes.
+  spec touching = old @radius() + pearl_radius
+  claim @fates
+    == old @fates + match old @next_pearl(reef) {
+      some(pearl) if (pearl - @body.position).length() <= touching => [Fate.caught]
+      some(pearl) if @body.position.x > pearl.x + touching => [Fate.missed]
+      else => []
+    }
+
   claim @ticks == old @ticks + 1 and @presses == old @presses
 
   @body.swim(@shell.load(), is_jetting(@ticks), reef.current_at(@body.position.x))

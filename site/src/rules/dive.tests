@@ -115,3 +115,34 @@ test "whatever is pressed, the nautilus keeps going forward" (waits: List<u8>) {
     dive.press()
   }
 }
+
+// The next pearl's fate, and where the shell is, on the tick when that's settled.
+fn settle(pearl: Vector) -> (Fate, Vector) {
+  var dive = Dive()
+  while dive.fates.is_empty() { dive.advance(Reef { pearls: [pearl] }) }
+  (dive.fates[0], dive.body.position)
+}
+
+// A new shell's radius is 44 and a pearl's is 11.
+test "a pearl is missed only once the shell is 55 past it" {
+  pearl = start + Vector { x: 300.0, y: each(-200.0, 200.0) }
+  (fate, position) = settle(pearl)
+  expect fate == :missed and 55.0 < position.x - pearl.x < 57.5
+}
+
+test "a pearl can still be caught after the shell's middle has passed it" {
+  // A rising shell comes up beneath a pearl that's already astern of its middle.
+  reef = Reef { pearls: [start + Vector { x: -10.0, y: -60.0 }] }
+  var dive = Dive()
+  dive.body.velocity.y = -70.0
+  dive.swim_for(2, reef)
+  expect dive.fates == [:caught]
+}
+
+test "the shell's reach is a circle of its own radius and the pearl's" {
+  direction = Vector.at_angle(each(-90.0, -45.0, 0.0, 30.0, 90.0, 150.0).to_radians())
+  (distance, caught) = each((54.5, 1), (55.5, 0))
+  var dive = Dive()
+  dive.advance(Reef { pearls: [start + direction * distance] })
+  expect dive.pearls_caught() == caught
+}
