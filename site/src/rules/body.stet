@@ -1,6 +1,7 @@
 // How the nautilus moves through water. Time goes in whole ticks, so the same presses on the same
 // ticks always give the same dive.
-import ./shell { Load, ticks_per_beat }
+import ./shell { Load, Shell, lift_is_air_less_water, more_water_gives_less_lift, pressed }
+import ./shell { ticks_per_beat }
 import ./vector { Vector }
 
 pub const ticks_per_second = 60
@@ -36,4 +37,39 @@ pub fn Body.stop_at(edit self, depth: F64) {
   is_moving_in = (@position.y - depth) * @velocity.y > 0.0
   if is_moving_in { @velocity.y = 0.0 }
   @position.y = depth
+}
+
+// The body as it is one tick later.
+pub spec fn swum(body: Body, load: Load, is_pushed: Bool, current: F64) -> Body {
+  var after = body
+  after.swim(load, is_pushed, current)
+  after
+}
+
+// With the jet at rest, a shell that has just had a chamber flooded sinks faster than it would
+// have, and one that has had a chamber drained rises faster. The limits are far beyond any dive's
+// speeds.
+pub proof fn more_water_sinks_faster(body: Body, shell: Shell, current: F64) {
+  require body.velocity.y.abs() <= 1e6, current.abs() <= 1e6
+
+  unpressed_speed = swum(body, shell.load(), false, current).velocity.y
+  pressed_speed = swum(body, pressed(shell).load(), false, current).velocity.y
+  claim if shell.fills[shell.valve] == :empty {
+    pressed_speed > unpressed_speed
+  } else {
+    pressed_speed < unpressed_speed
+  }
+
+  more_water_gives_less_lift(shell)
+  lift_is_air_less_water(shell)
+  lift_is_air_less_water(pressed(shell))
+}
+
+// A shell that isn't swinging starts to turn toward the tilt that its load gives it.
+pub proof fn swings_toward_its_tilt(body: Body, load: Load, is_pushed: Bool, current: F64) {
+  require body.spin == 0.0, body.tilt.abs() <= 4.0, load.tilt().abs() <= 4.0
+
+  after = swum(body, load, is_pushed, current)
+  claim if load.tilt() - body.tilt >= 1e-6 { body.tilt < after.tilt < load.tilt() }
+  claim if body.tilt - load.tilt() >= 1e-6 { body.tilt > after.tilt > load.tilt() }
 }

@@ -1,5 +1,5 @@
 // One swim through a reef. The player, the pilot and the forecasts all use this.
-import ./body { Body, is_jetting, ticks_per_second }
+import ./body { Body, is_jetting, swum, ticks_per_second }
 import ./reef { Reef, most_pearls, pearl_radius }
 import ./shell { Fill, Shell, fewest_chambers }
 import ./vector { Vector }
@@ -27,6 +27,8 @@ pub type Dive {
   // Each pearl has added one chamber, and nothing else has added any.
   claim @shell.fills.size == fewest_chambers + @fates.count(fate => fate == :caught)
   claim @fates.size <= most_pearls
+  // The first touch of rock always counts.
+  claim @scrapes > 0 or (@scrapes == 0 and @ticks_since_rock >= scrape_ticks)
 
 pub fn Dive.new() -> Dive { Dive { shell: Shell(), body: Body { position: start } } }
 
@@ -78,6 +80,32 @@ pub fn Dive.advance(edit self, reef: Reef) {
       some(pearl) if @body.position.x > pearl.x + touching => [Fate.missed]
       else => []
     }
+
+  // The shell swims by its own load. The surface and the rock can stop it rising or sinking, and
+  // nothing else has any effect.
+  spec free = swum(
+    old @body,
+    (old @shell).load(),
+    is_jetting(old @ticks),
+    reef.current_at(old @body.position.x),
+  )
+  spec room = reef.room_at(free.position.x, old @radius())
+  spec depth = if free.position.y < floating_depth { floating_depth } else { free.position.y }
+  spec is_clear = room.0 <= depth <= room.1
+  claim if is_clear { @body.position.y == depth and @scrapes == old @scrapes }
+  claim if is_clear and free.position.y >= floating_depth { identical(@body, free) }
+  claim identical(@body, Body {
+    ..free,
+    position: Vector { ..free.position, y: @body.position.y },
+    velocity: Vector { ..free.velocity, y: @body.velocity.y },
+  })
+
+  // A dive that has no scrapes has never been stopped by rock.
+  claim @scrapes >= old @scrapes
+  claim if @scrapes == 0 { is_clear }
+
+  // The shell is left where there's room for it, if there's any.
+  claim if room.0 <= room.1 { room.0 <= @body.position.y <= room.1 }
 
   claim @ticks == old @ticks + 1 and @presses == old @presses
 

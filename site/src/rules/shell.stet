@@ -10,6 +10,9 @@ pub const ticks_per_beat = 28
 // below the middle, in thousandths of a radius.
 const keel_depth = 740
 
+// No shell holds nearly this much. A proof about rounding needs some such limit.
+const most_capacity = 5_000_000
+
 // A chamber has no state between these two.
 pub type Fill = empty | full
 
@@ -87,11 +90,13 @@ pub fn Shell.load(self) -> Load {
   claim result.weight == excess(@fills, @fills.size, :weight)
   claim result.forward == excess(@fills, @fills.size, :forward)
   claim result.down == excess(@fills, @fills.size, :down)
+  claim result.weight.abs() <= result.capacity and 0 < result.capacity <= most_capacity
 
   var load = Load {}
   for place, fill in @fills {
     invariant load.forward == excess(@fills, place, :forward)
     invariant load.down == excess(@fills, place, :down)
+    invariant load.weight.abs() <= load.capacity <= place * 300_000
 
     chamber = chambers[place]
     weight = weight_of(chamber, fill)
@@ -124,12 +129,46 @@ pub proof fn press_moves_one_chambers_water(before: Shell) {
 
   claim after.load().weight == before.load().weight + water
   claim after.load().forward == before.load().forward + water * chamber.forward
+  claim after.load().down == before.load().down + water * chamber.down
+  claim after.load().capacity == before.load().capacity
 
   differs_at(before.fills, after.fills, before.valve, before.fills.size, :weight)
   differs_at(before.fills, after.fills, before.valve, before.fills.size, :forward)
+  differs_at(before.fills, after.fills, before.valve, before.fills.size, :down)
 }
 
-spec fn pressed(shell: Shell) -> Shell {
+// The lift is the share of the shell's capacity that's air, less the share that's water.
+pub proof fn lift_is_air_less_water(shell: Shell) {
+  load = shell.load()
+  claim (load.lift() * F64(load.capacity) + F64(load.weight)).abs() <= 1e-6
+  claim load.lift().abs() <= 1.000_001
+}
+
+// Flooding any chamber of any shell takes some lift away, and draining one adds some.
+pub proof fn more_water_gives_less_lift(before: Shell) {
+  (lift_before, lift_after) = (before.load().lift(), pressed(before).load().lift())
+  claim if before.fills[before.valve] == :empty {
+    lift_before - lift_after >= 0.001
+  } else {
+    lift_after - lift_before >= 0.001
+  }
+
+  press_moves_one_chambers_water(before)
+  if before.fills[before.valve] == :empty {
+    heavier_has_less_lift(before.load(), pressed(before).load())
+  } else {
+    heavier_has_less_lift(pressed(before).load(), before.load())
+  }
+}
+
+proof fn heavier_has_less_lift(light: Load, heavy: Load) {
+  require 0 < light.capacity <= most_capacity, heavy.capacity == light.capacity
+  require -light.capacity <= light.weight, heavy.weight <= heavy.capacity
+  require heavy.weight - light.weight >= 10_000
+  claim light.lift() - heavy.lift() >= 0.001
+}
+
+pub spec fn pressed(shell: Shell) -> Shell {
   var after = shell
   after.press()
   after

@@ -1,5 +1,7 @@
 // A shell whose flooded places are the bits that are set.
 fn shell_of(size: Int, bits: Int) -> Shell {
+  require fewest_chambers <= size <= most_chambers
+
   fills = List.filled_by(size, place => if (bits >> place) % 2 == 1 { Fill.full } else { :empty })
   Shell { fills, valve: 0, dwell: 0 }
 }
@@ -49,5 +51,38 @@ test "no shell that can be made capsizes, or points its jet backward" {
   size = each(fewest_chambers..=most_chambers)
   for bits in 0..(1 << size) {
     expect shell_of(size, bits).load().tilt().to_degrees().abs() < 50.0
+  }
+}
+
+// How far ahead of the shell's middle a chamber lies, when the shell is tilted by this angle.
+fn lever(chamber: Chamber, tilt: F64) -> F64 {
+  F64(chamber.forward) * tilt.cos() - F64(chamber.down) * tilt.sin()
+}
+
+// This weighs each chamber by itself, and uses none of the load's sums.
+test "every shell that can be made balances at its tilt" {
+  size = each(fewest_chambers..=most_chambers)
+  for bits in 0..(1 << size) {
+    shell = shell_of(size, bits)
+    tilt = shell.load().tilt()
+    var torque = 0.0
+    for place, fill in shell.fills {
+      volume = F64(chambers[place].volume)
+      torque += lever(chambers[place], tilt) * (if fill == :full { volume } else { -volume })
+      torque -= 740.0 * tilt.sin() * volume
+    }
+
+    expect torque.abs() < 0.001
+  }
+}
+
+test "in every shell, flooding a chamber lowers whichever end it hangs toward" {
+  size = each(fewest_chambers..=most_chambers)
+  tilts = List.filled_by(1 << size, bits => shell_of(size, bits).load().tilt())
+  for bits, tilt in tilts {
+    for place in 0..size {
+      if (bits >> place) % 2 == 1 { continue }
+      expect (tilts[bits + (1 << place)] > tilt) == (lever(chambers[place], tilt) > 0.0)
+    }
   }
 }

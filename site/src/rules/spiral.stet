@@ -26,7 +26,7 @@ pub data Chamber { volume: Int, forward: Int, down: Int }
 pub const chambers: List<Chamber> = List.filled_by(most_chambers, place => measure(place))
 
 claim chambers.size == most_chambers
-claim every chamber in chambers { chamber.volume > 0 }
+claim every chamber in chambers { 5_000 <= chamber.volume <= 300_000 }
 claim every place in 1..most_chambers { chambers[place].volume < chambers[place - 1].volume }
 
 // The middle of all the water that the shell displaces, seen from the spiral's pole. The nautilus
