@@ -1,7 +1,7 @@
 // One swim through a reef. The player, the pilot and the forecasts all use this.
 import ./body { Body, is_jetting, swum, ticks_per_second }
 import ./reef { Reef, most_pearls, pearl_radius }
-import ./shell { Fill, Shell, fewest_chambers }
+import ./shell { Fill, Shell, fewest_chambers, ticks_per_beat }
 import ./vector { Vector }
 
 pub const start = Vector { x: 800.0, y: 380.0 }
@@ -27,6 +27,8 @@ pub type Dive {
   // Each pearl has added one chamber, and nothing else has added any.
   claim @shell.fills.size == fewest_chambers + @fates.count(fate => fate == :caught)
   claim @fates.size <= most_pearls
+  // The valve keeps time with the dive.
+  claim @ticks >= 0 and @shell.dwell == @ticks % ticks_per_beat
   // The first touch of rock always counts.
   claim @scrapes > 0 or (@scrapes == 0 and @ticks_since_rock >= scrape_ticks)
 
@@ -52,6 +54,7 @@ pub fn Dive.press(edit self) {
     (fill != (old @shell.fills)[place]) == (place == old @shell.valve)
   }
 
+  claim @shell.valve == old @shell.valve
   claim identical(self, Dive { ..old self, shell: @shell, presses: old @presses + 1 })
 
   @shell.press()
@@ -107,6 +110,14 @@ pub fn Dive.advance(edit self, reef: Reef) {
   // The shell is left where there's room for it, if there's any.
   claim if room.0 <= room.1 { room.0 <= @body.position.y <= room.1 }
 
+  // At the end of a beat the valve moves to the next chamber, and it's never moved otherwise.
+  claim @shell.valve - (@pearls_caught() - old @pearls_caught())
+    == if @shell.dwell == 0 {
+      (old @shell.valve + 1) % old @shell.fills.size
+    } else {
+      old @shell.valve
+    }
+
   claim @ticks == old @ticks + 1 and @presses == old @presses
 
   @body.swim(@shell.load(), is_jetting(@ticks), reef.current_at(@body.position.x))
@@ -139,4 +150,25 @@ fn Dive.meet_pearl(edit self, reef: Reef) {
   } else if @body.position.x > pearl.x + @reach() {
     @fates.push(:missed)
   }
+}
+
+// What comes of a dive in so many ticks, if it's pressed on each of the listed ones. The pilot's
+// replay, the page's clock and the forecast are each proved to do just this.
+pub spec fn played(dive: Dive, reef: Reef, presses: [Int], ticks: Int) -> Dive? {
+  if ticks <= 0 { return dive }
+  before = try played(dive, reef, presses, ticks - 1)
+  advanced(if presses.has(before.ticks) { try pressed(before) } else { before }, reef)
+}
+
+// Only claims call these two. To a proof, they give none if a count overflows.
+pub fn pressed(dive: Dive) -> Dive? {
+  var after = copy dive
+  after.press()
+  after
+}
+
+pub fn advanced(dive: Dive, reef: Reef) -> Dive? {
+  var after = copy dive
+  after.advance(reef)
+  after
 }

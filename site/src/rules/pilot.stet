@@ -1,7 +1,7 @@
 // The pilot swims through open water before there's any reef, and drops pearls where it has been.
 import random { Rng }
 import ./body { ticks_per_second }
-import ./dive { Dive }
+import ./dive { Dive, played }
 import ./reef { Reef, most_pearls }
 import ./shell { ticks_per_beat }
 import ./vector { Vector }
@@ -27,6 +27,8 @@ pub data Route { reef: Reef, presses: List<Int> }
 
 // Moves on by one tick, with a press first if there's one on this tick.
 pub fn follow(edit dive: Dive, reef: Reef, presses: [Int]) {
+  claim identical(some(dive), played(old dive, reef, presses, 1))
+
   if presses.has(dive.ticks) { dive.press() }
   dive.advance(reef)
 }
@@ -104,8 +106,18 @@ pub data Replay { track: List<Vector>, end: Dive }
 const longest_dive = 300 * ticks_per_second
 
 pub fn Route.replay(self) -> Replay {
+  claim identical(some(result.end), played(Dive(), @reef, @presses, result.track.size))
+  claim every tick, point in result.track {
+    played(Dive(), @reef, @presses, tick) is some(then) and identical(point, then.body.position)
+  }
+
   var dive = Dive(), track = List<Vector>()
   while not dive.is_over(@reef) and dive.ticks < longest_dive {
+    invariant identical(some(dive), played(Dive(), @reef, @presses, track.size))
+    invariant every tick, point in track {
+      played(Dive(), @reef, @presses, tick) is some(then) and identical(point, then.body.position)
+    }
+
     track.push(dive.body.position)
     follow(edit dive, @reef, @presses)
   }

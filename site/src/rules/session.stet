@@ -1,7 +1,7 @@
 // A dive as it's played in real time, by a person or by the pilot.
 import ./body { ticks_per_pulse, ticks_per_second }
 import ./chart { Chart }
-import ./dive { Dive, start }
+import ./dive { Dive, played, pressed, start }
 import ./logbook { Score }
 import ./shell { Fill }
 import ./vector { Vector }
@@ -20,8 +20,21 @@ pub type Session {
   // The part of a tick that has passed, and hasn't been swum yet.
   spare: F64 = 0.0,
 }
+  // The pilot that the player watches swims its chart's route, tick for tick.
+  claim if @helm == :pilot {
+    identical(some(@dive), played(Dive(), @chart.reef(), @chart.route.presses, @dive.ticks))
+  }
+  // Only a press floods or drains a player's chamber.
+  claim every pub method except [press] {
+    if @helm == :player { is_left_alone(old @dive, @dive) }
+  }
+  claim every pub method { identical(@chart, old @chart) and @helm == old @helm }
 
-pub fn Session.new(chart: Frozen<Chart>, helm: Helm) -> Session { Session { chart, helm } }
+pub fn Session.new(chart: Frozen<Chart>, helm: Helm) -> Session {
+  claim identical(result.chart, chart) and result.helm == helm and identical(result.dive, Dive())
+
+  Session { chart, helm }
+}
 
 pub fn Session.is_over(self) -> Bool { @dive.is_over(@chart.reef()) }
 
@@ -40,6 +53,7 @@ pub fn Session.press(edit self) -> Event? {
   claim (result is none) == (@helm == :pilot or old @is_over())
   claim if result is none { identical(self, old self) }
   claim if result is not none { @dive.presses == old @dive.presses + 1 }
+  claim if result is not none { identical(some(@dive), pressed(old @dive)) }
   claim @dive.shell.fills.size == old @dive.shell.fills.size
   claim every place, fill in @dive.shell.fills {
     (fill != (old @dive.shell.fills)[place])
@@ -47,19 +61,34 @@ pub fn Session.press(edit self) -> Event? {
   }
 
   if @helm == :pilot or @is_over() { return none }
-  @work_valve()
+  work_valve(edit @dive)
 }
 
-fn Session.work_valve(edit self) -> Event {
-  @dive.press()
-  :pressed(@dive.shell.fills[@dive.shell.valve])
+fn work_valve(edit dive: Dive) -> Event {
+  dive.press()
+  :pressed(dive.shell.fills[dive.shell.valve])
 }
 
 // Swims as many whole ticks as fit in the time, and says what happened.
 pub fn Session.run(edit self, seconds: F64) -> List<Event> {
+  spec presses = if old @helm == :pilot { old @chart.route.presses } else { [] }
+  claim identical(
+    some(@dive),
+    played(old @dive, old @chart.reef(), presses, @dive.ticks - old @dive.ticks),
+  )
+
   var events = List<Event>()
   @spare += seconds * F64(ticks_per_second)
   while @spare >= 1.0 and not @is_over() {
+    invariant identical(@chart, old @chart)
+      and @helm == old @helm
+      and @dive.ticks >= old @dive.ticks
+    invariant identical(
+      some(@dive),
+      played(old @dive, old @chart.reef(), presses, @dive.ticks - old @dive.ticks),
+    )
+    invariant if @helm == :player { is_left_alone(old @dive, @dive) }
+
     @spare -= 1.0
     @tick(edit events)
   }
@@ -68,8 +97,25 @@ pub fn Session.run(edit self, seconds: F64) -> List<Event> {
   events
 }
 
+// Nothing has been pressed, each chamber holds what it did, and any new ones are empty.
+spec fn is_left_alone(before: Dive, after: Dive) -> Bool {
+  grown = after.shell.fills.size - before.shell.fills.size
+  after.presses == before.presses and grown >= 0 and every place, fill in after.shell.fills {
+    fill == if place < grown { :empty } else { before.shell.fills[place - grown] }
+  }
+}
+
 fn Session.tick(edit self, edit events: List<Event>) {
-  if @helm == :pilot and @chart.route.presses.has(@dive.ticks) { events.push(@work_valve()) }
+  spec presses = if old @helm == :pilot { old @chart.route.presses } else { [] }
+  claim identical(some(@dive), played(old @dive, old @chart.reef(), presses, 1))
+  claim @dive.ticks == old @dive.ticks + 1
+  claim identical(self, Session { ..old self, dive: @dive, track: @track })
+  claim if @helm == :player { is_left_alone(old @dive, @dive) }
+
+  if @helm == :pilot and @chart.route.presses.has(@dive.ticks) {
+    events.push(work_valve(edit @dive))
+  }
+
   if @dive.ticks % ticks_per_pulse == 0 { events.push(:pulse) }
 
   (pearl, scrapes) = (@dive.fates.size, @dive.scrapes)

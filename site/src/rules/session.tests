@@ -32,3 +32,20 @@ test "a dive that sinks reports its scrapes and its misses" {
   expect events.count(event => event == :scraped) == session.dive.scrapes
   expect events.count(event => event == :missed) == 4
 }
+
+test "left alone, a player's shell keeps its water, even on the ticks when the pilot pressed" {
+  var session = session_in_lagoon(:player)
+  events = session.run(200.0)
+  expect session.is_over() and session.dive.presses == 0
+  expect not events.any(event => event is :pressed(_))
+
+  // It happens to drift into one pearl.
+  expect session.dive.shell.fills == [:empty, :full, :empty, :empty, :full, :full, :empty, :empty]
+}
+
+test "a dive that's over takes no more presses and no more time" {
+  var session = session_in_lagoon(each(Helm.all))
+  _ = session.run(200.0)
+  finished = copy session
+  expect session.press() is none and session.run(1.0) == [] and session == finished
+}
