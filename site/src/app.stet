@@ -7,6 +7,10 @@ import ./menu { Menu }
 import ./paint/scene { paint_scene }
 import ./pause { PauseDialog }
 import ./results { ResultsDialog }
+import ./rules/session { Session, short_frame }
+
+// However long a frame stalls, the valve isn't carried past a chamber.
+claim before Session.run(_, seconds) { not (seconds > short_frame) }
 
 view Page() {
   <main class="dark" on.keydown={keys.key_down(event)} on.keyup={keys.key_up(event)}>

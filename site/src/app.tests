@@ -79,6 +79,20 @@ test "a pause stops the valve, and neither pausing nor resuming presses it" {
   expect order(tab) == "Flood 6" and counts(tab) == ["0 par 7", "0"]
 }
 
+test "however slowly the frames come, the valve is seen in every chamber" {
+  set_time_limit(120s)
+  tab = dive_into("Rose Arches")
+  tab.set_frame_rate(1)
+  var seen = List.filled(1, order(tab))
+  for _ in 0..40 {
+    wait(1s)
+    if seen.last() != order(tab) { seen.push(order(tab)) }
+    if seen.size == 7 { break }
+  }
+
+  expect seen == ["Drain 7", "Flood 6", "Flood 5", "Drain 4", "Drain 3", "Flood 2", "Flood 1"]
+}
+
 test "starting over gives a new shell" {
   tab = dive_into("Glass Lagoon")
   tab.press("space")

@@ -3,8 +3,11 @@ import ./body { ticks_per_pulse, ticks_per_second }
 import ./chart { Chart }
 import ./dive { Dive, played, pressed, start }
 import ./logbook { Score }
-import ./shell { Fill }
+import ./shell { Fill, ticks_per_beat }
 import ./vector { Vector }
+
+// The page proves that it never runs a dive for longer than this at once, in seconds.
+pub const short_frame = 0.2
 
 pub type Helm = player | pilot
 
@@ -20,6 +23,7 @@ pub type Session {
   // The part of a tick that has passed, and hasn't been swum yet.
   spare: F64 = 0.0,
 }
+  claim 0.0 <= @spare <= 1.0
   // The pilot that the player watches swims its chart's route, tick for tick.
   claim if @helm == :pilot {
     identical(some(@dive), played(Dive(), @chart.reef(), @chart.route.presses, @dive.ticks))
@@ -71,30 +75,44 @@ fn work_valve(edit dive: Dive) -> Event {
 
 // Swims as many whole ticks as fit in the time, and says what happened.
 pub fn Session.run(edit self, seconds: F64) -> List<Event> {
+  require 0.0 <= seconds <= 1e6
+
   spec presses = if old @helm == :pilot { old @chart.route.presses } else { [] }
   claim identical(
     some(@dive),
     played(old @dive, old @chart.reef(), presses, @dive.ticks - old @dive.ticks),
   )
 
+  // It keeps time to within a tick. So a short frame is well under a beat, and the valve is seen in
+  // every chamber.
+  claim @is_over() or (F64(@dive.ticks - old @dive.ticks) - seconds * 60.0).abs() <= 1.001
+  claim if seconds <= short_frame { @dive.ticks - old @dive.ticks <= ticks_per_beat / 2 }
+
   var events = List<Event>()
-  @spare += seconds * F64(ticks_per_second)
-  while @spare >= 1.0 and not @is_over() {
-    invariant identical(@chart, old @chart)
-      and @helm == old @helm
-      and @dive.ticks >= old @dive.ticks
-    invariant identical(
-      some(@dive),
-      played(old @dive, old @chart.reef(), presses, @dive.ticks - old @dive.ticks),
-    )
+  (whole, spare) = ticks_due(@spare, seconds)
+  for done in 0..whole {
+    invariant identical(@chart, old @chart) and @helm == old @helm
+    invariant @dive.ticks == old @dive.ticks + done
+    invariant identical(some(@dive), played(old @dive, old @chart.reef(), presses, done))
     invariant if @helm == :player { is_left_alone(old @dive, @dive) }
 
-    @spare -= 1.0
+    if @is_over() { break }
     @tick(edit events)
   }
 
-  if @is_over() { @spare = 0.0 }
+  @spare = if @is_over() { 0.0 } else { spare }
   events
+}
+
+// The whole ticks that are due after this much more time, and the part of one that's left over.
+fn ticks_due(spare: F64, seconds: F64) -> (Int, F64) {
+  require 0.0 <= spare <= 1.0, 0.0 <= seconds <= 1e6
+  claim result.0 >= 0 and 0.0 <= result.1 <= 1.0
+  claim (F64(result.0) - seconds * 60.0).abs() <= 1.001
+  claim if seconds <= short_frame { result.0 <= ticks_per_beat / 2 }
+
+  due = spare + seconds * F64(ticks_per_second)
+  (due.floor().to_int_clamped(), due - due.floor())
 }
 
 // Nothing has been pressed, each chamber holds what it did, and any new ones are empty.

@@ -12,6 +12,17 @@ test "the pilot's dive is the charted one, whatever the frame rate" {
   expect not events.has(:missed) and not events.has(:scraped)
 }
 
+test "frames of any lengths swim the ticks that their sum would" (frames: List<u8>) {
+  var session = session_in_lagoon(:player), total = 0
+
+  // A 256th of a second is exact in a float.
+  for frame in frames[..min(frames.size, 30)] {
+    _ = session.run(F64(frame) / 256.0)
+    total += frame
+    expect session.dive.ticks == total * 60 / 256
+  }
+}
+
 test "a second holds two beats and one pulse" {
   var session = session_in_lagoon(:player)
   expect session.run(1.0) == [:pulse, :beat, :beat]
