@@ -12,13 +12,16 @@ import ./rules/session { Session, short_frame }
 // However long a frame stalls, the valve isn't carried past a chamber.
 claim before Session.run(_, seconds) { not (seconds > short_frame) }
 
+// Every press goes through the one function that refuses it while the dive stands still.
+claim never uses Session.press except [game.press]
+
 view Page() {
   <main class="dark" on.keydown={keys.key_down(event)} on.keyup={keys.key_up(event)}>
     <canvas
       id="sea"
       role="img"
       aria-label="The nautilus, swimming through {game.session.chart.title()}"
-      on.pointerdown={if event.button == 0 { game.press() }}
+      on.pointerdown={keys.pointer_down(event)}
       on.mount={await paint_sea(element)}
     ></canvas>
     if game.phase == :menu {

@@ -15,8 +15,9 @@ test "each way of pressing is one press, of the chamber that the valve is in" {
   set_time_limit(120s)
   tab = dive_into("Rose Arches")
   expect order(tab) == "Drain 7"
-  match each("space", "enter", "sea", "dial") {
+  match each("space", "enter", "sea", "dial", "order") {
     "sea" => tab.click(css("#sea"))
+    "order" => tab.click(css(".order"))
     "dial" => tab.click("Press the valve")
     key => tab.press(key)
   }
@@ -35,6 +36,12 @@ test "a wrong press is met with advice to undo it, and only the first reef slows
   expect order(tab) == later
 }
 
+test "no other key presses the valve" {
+  tab = dive_into("Rose Arches")
+  for key in ["a", "m", "up", "down", "left", "right", "shift", "7", "tab"] { tab.press(key) }
+  expect order(tab) == "Drain 7" and counts(tab) == ["0 par 10", "0"]
+}
+
 test "a key that's held down is one press" {
   tab = dive_into("Glass Lagoon")
   key = each("space", "enter")
@@ -49,8 +56,36 @@ test "a right click is no press, and nor is the second half of a double click on
   tab.set_frame_rate(10)
   tab.double_click("Dive into Glass Lagoon")
   wait(1400ms)
-  tab.right_click(css("#sea"))
-  expect counts(tab) == ["0 par 7", "0"]
+  for target in ["#sea", ".dial", ".order", ".gauges"] {
+    tab.right_click(css(target))
+    expect counts(tab) == ["0 par 7", "0"]
+  }
+}
+
+test "a pointer that's held down is one press, made as it goes down" {
+  tab = dive_into("Rose Arches")
+  tab.hover(css(each("#sea", ".dial")))
+  tab.pointer_down()
+  expect order(tab) == "Flood 7" and counts(tab) == ["1 par 10", "0"]
+  wait(500ms)
+  tab.pointer_up()
+  expect order(tab) == "Flood 6" and counts(tab) == ["1 par 10", "0"]
+}
+
+test "a dive stands still and takes no presses as it starts or resumes, and then does both" {
+  set_time_limit(120s)
+  (button, stillness) = each(("Start over", 1000ms), ("Resume", 400ms))
+  tab = dive_into("Rose Arches")
+  tab.click("Pause")
+  tab.click(button)
+  wait(stillness)
+  tab.press("space")
+  tab.click(css("#sea"))
+  tab.click("Press the valve")
+  expect order(tab) == "Drain 7" and counts(tab) == ["0 par 10", "0"]
+  wait(400ms)
+  tab.press("space")
+  expect order(tab) == "Flood 7" and counts(tab) == ["1 par 10", "0"]
 }
 
 test "Space presses the valve even when the Pause button has the focus" {

@@ -112,6 +112,8 @@ task run_clock {
 }
 
 fn run_frame(seconds: F64) {
+  claim never uses Session.press
+
   match @phase {
     :menu => show_off(seconds)
     :winding(left) => {

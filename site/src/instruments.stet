@@ -1,6 +1,7 @@
 // The instruments: a large view of the shell, which is also the valve's button, and its gauges.
 import browser
 import ./game
+import ./keys
 import ./paint/nautilus { Pose, paint_nautilus }
 import ./paint/strokes { fit }
 import ./rules/vector { Vector }
@@ -11,11 +12,7 @@ live tilt = @shell.load().tilt().to_degrees().round().to_int_clamped()
 live verb = if @shell.fills[@shell.valve] == :full { "Drain" } else { "Flood" }
 
 pub view Instruments() {
-  <section
-    class="instruments"
-    aria-label="Instruments"
-    on.pointerdown={if event.button == 0 { game.press() }}
-  >
+  <section class="instruments" aria-label="Instruments" on.pointerdown={keys.pointer_down(event)}>
     // A pointer has pressed the valve on its way down, so only a key's click is left for this.
     <button
       class="plain dial"

@@ -1,4 +1,4 @@
-// The keyboard.
+// The keyboard and the pointer.
 import widgets/shortcuts { Command }
 import ./game
 import ./settings
@@ -12,6 +12,13 @@ pub const commands: List<Command<Shortcut>> = [
 ]
 
 var listener = shortcuts.Listener()
+
+// The sea and the instruments press the valve as a finger or the main button goes down.
+pub fn pointer_down(event: PointerEvent) {
+  claim game.press.calls.size == if event.button == 0 { 1 } else { 0 }
+
+  if event.button == 0 { game.press() }
+}
 
 // Some browsers click the focused button when Space comes up, whatever became of its keydown.
 pub fn key_up(event: KeyEvent) {
