@@ -50,6 +50,8 @@ fn shown(course: Course) -> [Vector] {
 
 // A line that fades out toward the edge of sight, unless it ends at a pearl.
 fn paint_course(pen: Pen, course: Course, color: Str, opacity: F64, width: F64) {
+  proved require color != gold or course.catches_pearl()
+
   points = shown(course)
   (first, last) = (points[0], points[points.size - 1])
   fading = pen.create_linear_gradient(first.x, 0, last.x + 1.0, 0)
@@ -74,6 +76,8 @@ fn paint_spine(pen: Pen, course: Course, boldness: F64) {
 }
 
 fn paint_number(pen: Pen, course: Course, chamber: Int, color: Str, radius: F64) {
+  proved require color != gold or course.catches_pearl()
+
   center = shown(course).get(label_point) else return
   disc(pen, center, radius, color)
   label(pen, "{chamber}", center, radius * 1.25, "#10202c")

@@ -1,6 +1,6 @@
 // What would happen next, found by swimming copies of the dive.
 import ./body { ticks_per_second }
-import ./dive { Dive }
+import ./dive { Dive, played, pressed }
 import ./reef { Reef }
 import ./shell { ticks_per_beat }
 import ./vector { Vector }
@@ -28,6 +28,10 @@ pub data Branch { chamber: Int, beats_away: Int, course: Course }
 pub data Forecast { unpressed: Course, pressed: Course, later: List<Branch> }
 
 pub fn Forecast.new(dive: Dive, reef: Reef, seconds: Int) -> Forecast {
+  claim foretells(result.unpressed, dive, reef)
+  claim pressed(dive) is some(after) and foretells(result.pressed, after, reef)
+  claim every branch in result.later { foretells_press(branch, dive, reef) }
+
   horizon = dive.ticks + seconds * ticks_per_second
   Forecast {
     unpressed: course(dive, reef, horizon),
@@ -48,10 +52,24 @@ pub fn Forecast.next_chance(self) -> read Branch? {
 
 // The branches stop at the next pearl, since the chambers are rearranged if it's caught.
 fn branches(from: Dive, reef: Reef, horizon: Int) -> List<Branch> {
+  claim every branch in result { foretells_press(branch, from, reef) }
+
   var dive = copy from, found = List<Branch>()
   for beats_away in 1..=branches_ahead {
+    invariant identical(some(dive), played(from, reef, [], dive.ticks - from.ticks))
+    invariant from.ticks
+      <= dive.ticks
+      <= from.ticks - from.shell.dwell + beats_away * ticks_per_beat
+    invariant every branch in found { foretells_press(branch, from, reef) }
+
     tick = from.ticks - from.shell.dwell + beats_away * ticks_per_beat + ticks_per_beat / 2
-    while dive.ticks < tick { dive.advance(reef) }
+    while dive.ticks < tick {
+      invariant identical(some(dive), played(from, reef, [], dive.ticks - from.ticks))
+      invariant from.ticks <= dive.ticks <= tick
+
+      dive.advance(reef)
+    }
+
     if dive.fates.size > from.fates.size { break }
     chamber = dive.shell.number_of(dive.shell.valve)
     found.push(Branch { chamber, beats_away, course: course_after_press(dive, reef, horizon) })
@@ -61,14 +79,25 @@ fn branches(from: Dive, reef: Reef, horizon: Int) -> List<Branch> {
 }
 
 fn course_after_press(take dive: Dive, reef: Reef, horizon: Int) -> Course {
+  claim pressed(old dive) is some(after) and foretells(result, after, reef)
+
   dive.press()
   course(dive, reef, horizon)
 }
 
 fn course(take dive: Dive, reef: Reef, horizon: Int) -> Course {
+  claim foretells(result, old dive, reef)
+
+  spec from = dive
   (pearl, scrapes) = (dive.fates.size, dive.scrapes)
   var way = Course { points: [dive.body.position] }
   while dive.ticks < horizon and not dive.is_over(reef) {
+    invariant dive.ticks >= from.ticks
+    invariant identical(some(dive), played(from, reef, [], dive.ticks - from.ticks))
+    invariant way.points.size == 1 + dive.ticks / ticks_per_point - from.ticks / ticks_per_point
+    invariant foretells(way, from, reef)
+    invariant if way.catches_pearl() { dive.fates.get(pearl) == :caught }
+
     dive.advance(reef)
 
     // Points are taken on fixed ticks, so that they stay put from one frame to the next.
@@ -80,4 +109,24 @@ fn course(take dive: Dive, reef: Reef, horizon: Int) -> Course {
   }
 
   way
+}
+
+// Each point is where the dive will be if it's left alone, and the course is marked as catching the
+// next pearl from just the point by which the dive has caught it.
+spec fn foretells(way: Course, dive: Dive, reef: Reef) -> Bool {
+  0 <= (way.catch_at else 0) < way.points.size and every i, point in way.points {
+    played(dive, reef, [], i * ticks_per_point - dive.ticks % ticks_per_point) is some(then)
+      and identical(point, then.body.position)
+      and (way.catch_at is some(at) and at <= i) == (then.fates.get(dive.fates.size) == :caught)
+  }
+}
+
+// The same for a press in the middle of a later beat, when the valve is in the branch's chamber.
+spec fn foretells_press(branch: Branch, dive: Dive, reef: Reef) -> Bool {
+  wait = branch.beats_away * ticks_per_beat + ticks_per_beat / 2 - dive.shell.dwell
+  played(dive, reef, [], wait) is some(then)
+    and then.fates.size == dive.fates.size
+    and branch.chamber == then.shell.fills.size - then.shell.valve
+    and pressed(then) is some(after)
+    and foretells(branch.course, after, reef)
 }

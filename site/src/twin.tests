@@ -1,0 +1,67 @@
+// A dive on the page, and the same dive in the test, which then knows what the page should show.
+import test_tabs { BrowserTab, TestColor, css, wait }
+import ./paint/camera { Camera }
+import ./playing { dive_into, order }
+import ./rules/advice { advise }
+import ./rules/chart { Chart }
+import ./rules/forecast { Forecast }
+import ./rules/session { Session }
+import ./rules/vector { Vector }
+import ./scenery { Scenery }
+
+pub type Twin { pub readonly tab: BrowserTab, pub readonly session: Session, scenery: Scenery }
+
+// The grotto has all eight pearls, dark water, and no guide to change the pace.
+pub fn Twin.new() -> Twin {
+  session = Session(Frozen.of(Chart.survey(:grotto, 7)), :player)
+  var twin = Twin { tab: dive_into("Lantern Grotto"), session, scenery: Scenery(session) }
+  twin.tab.resize(320, 200)
+
+  // The two are set in step by the frame on which the valve first moves.
+  while order(twin.tab) == "Drain 7" { wait(100ms) }
+  while twin.session.dive.shell.valve == 0 { twin.catch_up() }
+  twin
+}
+
+fn Twin.catch_up(edit self) {
+  for event in @session.run(0.1) { @scenery.notice(event, @session) }
+  @scenery.run(0.1, @session)
+}
+
+pub fn Twin.run_frame(edit self) {
+  wait(100ms)
+  @catch_up()
+  shell = @session.dive.shell
+  verb = if shell.fills[shell.valve] == :full { "Drain" } else { "Flood" }
+  expect order(@tab) == "{verb} {shell.fills.size - shell.valve}"
+}
+
+// The window is otherwise kept small, since that's quicker to paint.
+pub fn Twin.look(edit self, at: fn(Twin)) {
+  @tab.resize(1280, 800)
+  @run_frame()
+  at(self)
+  @tab.resize(320, 200)
+}
+
+pub fn Twin.press(edit self) {
+  @tab.press("space")
+  if @session.press() is some(event) { @scenery.notice(event, @session) }
+}
+
+pub fn Twin.forecast(self) -> Forecast { Forecast(@session.dive, @session.chart.reef(), 6) }
+
+// This is true on one frame of each beat.
+pub fn Twin.is_mid_beat(self) -> Bool { 12 <= @session.dive.shell.dwell < 18 }
+
+pub fn Twin.is_time_to_press(self) -> Bool {
+  @is_mid_beat()
+    and advise(@session.dive, @session.chart.reef(), @forecast()) is :press_now | :close_in
+}
+
+pub fn Twin.camera(self) -> Camera { Camera(Vector { x: 1280.0, y: 800.0 }, @scenery.focus) }
+
+pub fn Twin.in_sea(self, point: Vector) -> TestColor {
+  pixel = @camera().on_screen(point)
+  @tab.color_at(css("#sea"), pixel.x, pixel.y)
+}
