@@ -9,7 +9,13 @@ import ./rules/session { Session }
 import ./rules/vector { Vector }
 import ./scenery { Scenery }
 
-pub type Twin { pub readonly tab: BrowserTab, pub readonly session: Session, scenery: Scenery }
+pub type Twin {
+  pub readonly tab: BrowserTab,
+  pub readonly session: Session,
+  scenery: Scenery,
+  // How many frames the page is behind. One long wait is much quicker than many short ones.
+  lead: Int = 0,
+}
 
 // The grotto has all eight pearls, dark water, and no guide to change the pace.
 pub fn Twin.new() -> Twin {
@@ -19,32 +25,37 @@ pub fn Twin.new() -> Twin {
 
   // The two are set in step by the frame on which the valve first moves.
   while order(twin.tab) == "Drain 7" { wait(100ms) }
-  while twin.session.dive.shell.valve == 0 { twin.catch_up() }
+  while twin.session.dive.shell.valve == 0 { twin.run_frame() }
+  twin.lead = 0
   twin
 }
 
-fn Twin.catch_up(edit self) {
+pub fn Twin.run_frame(edit self) {
   for event in @session.run(0.1) { @scenery.notice(event, @session) }
   @scenery.run(0.1, @session)
+  @lead += 1
 }
 
-pub fn Twin.run_frame(edit self) {
-  wait(100ms)
-  @catch_up()
+fn Twin.wait_for_page(edit self) {
+  wait(100ms * @lead)
+  @lead = 0
   shell = @session.dive.shell
   verb = if shell.fills[shell.valve] == :full { "Drain" } else { "Flood" }
   expect order(@tab) == "{verb} {shell.fills.size - shell.valve}"
 }
 
-// The window is otherwise kept small, since that's quicker to paint.
-pub fn Twin.look(edit self, at: fn(Twin)) {
-  @tab.resize(1280, 800)
+// Runs one frame in a large window. It's otherwise kept small, since that's quicker to paint.
+pub fn Twin.look(edit self, at: fn(Twin), pixel_ratio: F64 = 1.0) {
+  @wait_for_page()
+  @tab.resize(1280, 800, pixel_ratio: pixel_ratio)
   @run_frame()
+  @wait_for_page()
   at(self)
   @tab.resize(320, 200)
 }
 
 pub fn Twin.press(edit self) {
+  @wait_for_page()
   @tab.press("space")
   if @session.press() is some(event) { @scenery.notice(event, @session) }
 }
@@ -58,6 +69,8 @@ pub fn Twin.is_time_to_press(self) -> Bool {
   @is_mid_beat()
     and advise(@session.dive, @session.chart.reef(), @forecast()) is :press_now | :close_in
 }
+
+pub fn Twin.is_growing(self) -> Bool { @scenery.newness > 0.0 }
 
 pub fn Twin.camera(self) -> Camera { Camera(Vector { x: 1280.0, y: 800.0 }, @scenery.focus) }
 

@@ -43,3 +43,10 @@ test "the largest chamber is at the bow, and others lie toward the stern" {
   expect chambers[0].forward > 400 and chambers[4].forward < -400
   expect chambers[0].volume > 30 * chambers[most_chambers - 1].volume
 }
+
+// Pearls and rock meet the shell at a circle, which is fair only if the picture stays close to it.
+test "from its mouth round to its hood, the shell's rim is within a quarter of its radius" {
+  for step in 0..=65 {
+    expect 0.75 < spot(mouth + F64(step) / 10.0, 1.0).length() < 1.25
+  }
+}

@@ -1,0 +1,111 @@
+import test_tabs { TestColor, css }
+import ../rules/shell { Fill }
+import ../rules/spiral { Chamber, chambers }
+import ../twin { Twin }
+
+with test_tabs
+
+// A canvas that shows the shell, and the place and size that it should have there.
+data Picture { twin: read Twin, canvas: Text, center: Vector, radius: F64 }
+
+fn in_sea(twin: Twin) -> Picture {
+  // On a screen of this size, a unit of the sea is one pixel.
+  radius = 44.0 + 2.0 * F64(twin.session.dive.pearls_caught())
+  center = twin.camera().on_screen(twin.session.position())
+  Picture { twin, canvas: "#sea", center, radius }
+}
+
+fn on_dial(twin: Twin) -> Picture {
+  width = twin.tab.bounding_box(css(".dial canvas")).width
+  offset = Vector { x: 0.02, y: 0.14 }.turned(twin.session.dive.body.tilt) * (width * 0.51)
+  center = Vector { x: width, y: width } / 2.0 + offset
+  Picture { twin, canvas: ".dial canvas", center, radius: width * 0.51 }
+}
+
+fn Picture.color_at(self, point: Vector) -> TestColor {
+  pixel = @center + point.turned(@twin.session.dive.body.tilt) * @radius
+  @twin.tab.color_at(css(@canvas), pixel.x, pixel.y)
+}
+
+// Reads a chamber at the point where the physics has its weight, or close by if its number or the
+// valve's rail is in the way.
+fn Picture.fill_of(self, chamber: Chamber) -> Fill? {
+  middle = Vector { x: F64(chamber.forward), y: F64(chamber.down) } / 1000.0
+  gap = F64(chamber.volume).sqrt() / 6000.0
+  for i in [4, 0, 8, 2, 6, 1, 3, 5, 7] {
+    color = @color_at(middle + Vector { x: F64(i % 3 - 1), y: F64(i / 3 - 1) } * gap)
+    if color.b > color.r + 100 { return :full }
+    if color.b > 170 and 15 < color.r - color.b < 60 { return :empty }
+  }
+
+  none
+}
+
+// The body's brass rim is under 3 pixels wide in the sea, so this sees even one pearl's growth.
+fn Picture.has_rim(self) -> Bool {
+  [-1.875, -1.375, -0.875, -0.375].all(along => {
+    @color_at(spot(along, 1.0)) == TestColor { r: 0xe2, g: 0xb2, b: 0x5a, a: 255 }
+  })
+}
+
+// What the lift gauge should say: the share of the shell that's air, less the share that's water.
+fn lift_of(fills: [Fill]) -> Text {
+  var lift = 0, capacity = 0
+  for place, fill in fills {
+    lift += if fill == :empty { chambers[place].volume } else { -chambers[place].volume }
+    capacity += chambers[place].volume
+  }
+
+  percent = (lift.abs() * 200 + capacity) / (2 * capacity)
+  if percent == 0 { "0%" } else if lift > 0 { "↑ {percent}%" } else { "↓ {percent}%" }
+}
+
+// Checks both pictures, and returns the chambers that were read. The valve can hide the one that
+// it's in.
+fn read_shell(twin: Twin) -> List<(Int, Fill)> {
+  shell = twin.session.dive.shell
+  expect in_sea(twin).has_rim()
+  expect on_dial(twin).color_at(spot(F64(shell.valve) + 0.5, 1.0))
+    == TestColor { r: 0xff, g: 0x6b, b: 0x5e, a: 255 }
+  expect twin.tab.texts(css(".gauges dd"))[0] == lift_of(shell.fills)
+
+  var seen = List<(Int, Fill)>()
+  for picture in [in_sea(twin), on_dial(twin)] {
+    for place, fill in shell.fills {
+      if place == shell.valve { continue }
+      expect (place, picture.fill_of(chambers[place])) == (place, some(fill))
+      seen.push((place, fill))
+    }
+  }
+
+  seen
+}
+
+test "at each size, the shell is drawn with its own radius and each chamber's water" {
+  set_time_limit(180s)
+  var twin = Twin(), seen = Set<(Int, Fill)>(), sizes = List<Int>()
+  while sizes.size < 9 and not twin.session.is_over() {
+    size = twin.session.dive.shell.fills.size
+    is_clear = not twin.is_growing() and twin.session.dive.shell.valve < size - 2
+    if is_clear and not sizes.has(size) {
+      twin.look(it => for chamber in read_shell(it) { seen.add(chamber) }, pixel_ratio: 2.0)
+      sizes.push(size)
+    } else {
+      twin.run_frame()
+    }
+
+    // The two smallest chambers are kept one full and one empty, and the rest do the steering.
+    shell = twin.session.dive.shell
+    is_wanted = match shell.number_of(shell.valve) {
+      1 => twin.is_mid_beat() and shell.fills[shell.valve] == :empty
+      2 => false
+      else => twin.is_time_to_press()
+    }
+
+    if is_wanted { twin.press() }
+  }
+
+  expect sizes == [7, 8, 9, 10, 11, 12, 13, 14, 15]
+  for place in 0..15 { expect seen.has((place, Fill.full)) }
+  for place in 0..14 { expect seen.has((place, Fill.empty)) }
+}
