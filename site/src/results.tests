@@ -35,6 +35,20 @@ test "doing as the page says clears the first reef, and the logbook remembers" {
   expect tab.is_focused("Dive into Kelp Gardens")
 }
 
+test "a poor dive takes nothing from the logbook, even one that another tab has just written" {
+  set_time_limit(180s)
+  tab = dive_into("Glass Lagoon")
+  tab.resize(400, 300)
+  tab.store(:local, "nautilus-logbook", `{"entries":{"lagoon":{"pearls":4,"every_pearl":true}}}`)
+  wait(500ms)
+  tab.press("space")
+  wait(50s)
+  expect tab.is_visible("0 of 4 pearls in Glass Lagoon, and a shell of 7 chambers.")
+  tab.resize(900, 560)
+  tab.reload()
+  expect tab.texts(css(".tally"))[0] == "4/4 pearls" and tab.count(css(".earned")) == 1
+}
+
 test "a shell that sinks earns nothing, and nor does watching the pilot" {
   set_time_limit(180s)
   tab = dive_into("Glass Lagoon")

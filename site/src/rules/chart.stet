@@ -21,7 +21,9 @@ pub type Chart { pub readonly waters: Waters, pub readonly seed: Int, pub readon
   claim @route.replay().end.is_over(@route.reef)
   claim @route.replay().end.pearls_caught() == @waters.pearls
   claim @route.replay().end.scrapes == 0
-  claim every pearl in @route.reef.pearls { is_on_track(pearl, @route.replay().track) }
+  claim every pearl in @route.reef.pearls {
+    any point in @route.replay().track { (point - pearl).length() < 15.0 }
+  }
 
 fn is_on_track(pearl: Vector, track: [Vector]) -> Bool {
   track.any(point => (point - pearl).length() < most_stray)
@@ -50,7 +52,11 @@ pub fn Chart.title(self) -> Text {
   if @waters == :uncharted { "Uncharted No. {@seed}" } else { @waters.title }
 }
 
-pub fn Chart.reef(self) -> read Reef { @route.reef }
+pub fn Chart.reef(self) -> read Reef {
+  claim identical(result, @route.reef)
+
+  @route.reef
+}
 
 // The number of presses that the pilot used.
 pub fn Chart.par(self) -> Int { @route.presses.size }

@@ -9,6 +9,15 @@ test "any seed gives a chart, whose pearls lie on its pilot's track" (waters: Wa
   for pearl in chart.reef().pearls { expect track.any(point => (point - pearl).length() < 15.0) }
 }
 
+// The largest shell's reach is 71. Only the next pearl can be caught, so no other may be in reach
+// until that one is settled, and the last has to be settled before the finish.
+test "pearls come in order, and too far apart to be in reach together" (waters: Waters, seed: u32) {
+  set_time_limit(120s)
+  reef = Chart.survey(waters, seed).reef()
+  stops = [start.x] + reef.pearls.map(pearl => pearl.x) + [reef.finish]
+  for i in 1..stops.size { expect stops[i] - stops[i - 1] > 2.0 * 71.0 }
+}
+
 test "a seed gives the same reef each time, and another seed gives another" {
   expect Chart.survey(:uncharted, 5) == Chart.survey(:uncharted, 5)
   expect Chart.survey(:uncharted, 5).reef().pearls != Chart.survey(:uncharted, 6).reef().pearls

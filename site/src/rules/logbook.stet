@@ -13,6 +13,11 @@ pub data Score { pearls: Int, out_of: Int, scrapes: Int, presses: Int, par: Int 
 pub fn Score.earns(self, star: Star) -> Bool {
   // Keeping away from the valve is no way to earn a star.
   claim if result { @pearls == @out_of }
+  claim if result and star == :no_scrapes { @scrapes == 0 }
+  claim if result and star == :within_par { @presses <= @par }
+
+  // A dive that does as well as the pilot's earns them all.
+  claim if @pearls == @out_of and @scrapes == 0 and @presses <= @par { result }
 
   @pearls == @out_of and match star {
     :every_pearl => true

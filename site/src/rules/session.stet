@@ -43,6 +43,10 @@ pub fn Session.new(chart: Frozen<Chart>, helm: Helm) -> Session {
 pub fn Session.is_over(self) -> Bool { @dive.is_over(@chart.reef()) }
 
 pub fn Session.score(self) -> Score {
+  claim result.pearls == @dive.fates.count(fate => fate == :caught)
+  claim result.out_of == @chart.route.reef.pearls.size and result.par == @chart.route.presses.size
+  claim result.scrapes == @dive.scrapes and result.presses == @dive.presses
+
   Score {
     pearls: @dive.pearls_caught(),
     out_of: @chart.waters.pearls,
