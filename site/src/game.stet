@@ -6,7 +6,7 @@ import ./rules/chart { Chart }
 import ./rules/forecast { Forecast }
 import ./rules/logbook { Logbook }
 import ./rules/session { Event, Helm, Session }
-import ./rules/waters { Waters }
+import ./rules/waters { Waters, uncharted_reefs }
 import ./scenery { Scenery }
 import ./settings
 import ./sound
@@ -54,7 +54,7 @@ pub fn pose() -> Pose {
 fn usual_chart(waters: Waters) -> Frozen<Chart> { Frozen.of(Chart.survey(waters, waters.seed)) }
 
 pub fn dive_into(waters: Waters) {
-  seed = if waters == :uncharted { 1 + Random.below(99_999) } else { waters.seed }
+  seed = if waters == :uncharted { 1 + Random.below(uncharted_reefs) } else { waters.seed }
   begin(Frozen.of(Chart.survey(waters, seed)), :player)
 }
 

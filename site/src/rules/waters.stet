@@ -16,6 +16,9 @@ pub table Waters | title: Str | pearls: Int | leg_presses: Int | cover: Cover | 
   uncharted | "Uncharted"      | 8 | 2 | :arches | true  | 85.0  | 7 | 1
 }
 
+// An uncharted reef's seed runs from 1 to this. slow/every_reef.stet tries them all.
+pub const uncharted_reefs = 99_999
+
 // In the first reefs, the page says which chamber to wait for. After that, there are only the
 // lines.
 pub fn Waters.is_guided(self) -> Bool { self is :lagoon | :kelp }
