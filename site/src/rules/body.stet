@@ -61,6 +61,8 @@ pub proof fn more_water_sinks_faster(body: Body, shell: Shell, current: F64) {
   }
 
   more_water_gives_less_lift(shell)
+
+  // Both lifts are small, so rounding can't hide the gap between them.
   lift_is_air_less_water(shell)
   lift_is_air_less_water(pressed(shell))
 }

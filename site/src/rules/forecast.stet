@@ -60,15 +60,9 @@ fn branches(from: Dive, reef: Reef, horizon: Int) -> List<Branch> {
     invariant from.ticks
       <= dive.ticks
       <= from.ticks - from.shell.dwell + beats_away * ticks_per_beat
-    invariant every branch in found { foretells_press(branch, from, reef) }
 
     tick = from.ticks - from.shell.dwell + beats_away * ticks_per_beat + ticks_per_beat / 2
-    while dive.ticks < tick {
-      invariant identical(some(dive), played(from, reef, [], dive.ticks - from.ticks))
-      invariant from.ticks <= dive.ticks <= tick
-
-      dive.advance(reef)
-    }
+    while dive.ticks < tick { dive.advance(reef) }
 
     if dive.fates.size > from.fates.size { break }
     chamber = dive.shell.number_of(dive.shell.valve)

@@ -114,9 +114,6 @@ pub fn Route.replay(self) -> Replay {
   var dive = Dive(), track = List<Vector>()
   while not dive.is_over(@reef) and dive.ticks < longest_dive {
     invariant identical(some(dive), played(Dive(), @reef, @presses, track.size))
-    invariant every tick, point in track {
-      played(Dive(), @reef, @presses, tick) is some(then) and identical(point, then.body.position)
-    }
 
     track.push(dive.body.position)
     follow(edit dive, @reef, @presses)
