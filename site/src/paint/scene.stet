@@ -15,6 +15,14 @@ import ./strokes { Pen, fit, glow }
 import ./water { paint_water }
 
 pub fn paint_scene(pen: Pen, session: Session, forecast: Forecast, scenery: Scenery, pose: Pose) {
+  // The shell is drawn at the size that it has to pearls and rock.
+  claim before paint_nautilus(_, _, _, radius, _) { identical(radius, session.dive.radius()) }
+
+  // The line for a press has the number of the chamber that the press would change.
+  claim before paint_forecast(_, _, chamber, _) {
+    chamber == session.dive.shell.fills.size - session.dive.shell.valve
+  }
+
   camera = Camera(fit(pen), scenery.focus)
   pen.scale(camera.scale, camera.scale)
   pen.translate(-camera.corner.x, -camera.corner.y)
