@@ -25,41 +25,93 @@ thin, numbered lines are for the chambers that the valve reaches next. Gold lead
 - Rock never ends a dive. The shell slides along it, and that counts as a scrape.
 - Catching every pearl earns a star. Doing so without a scrape earns another, and so does doing it
   within par, which is the number of presses that the pilot used. The browser keeps your best.
-- A dive stands still for about a second before it starts or resumes, and takes no presses then.
+- A dive stands still for about a second before it starts, and half as long before it resumes. It
+  takes no presses then.
 
 ## The rules that it keeps
 
-The rules are in site/src/rules, which knows nothing of the page.
+The rules are in site/src/rules, which knows nothing of the page. A proof covers the calls that
+return, and those about the page also rest on Stet's experimental model of one.
 
-**One press changes exactly one chamber, which is always either full or empty.** It's proved that a
-press changes the valve's chamber and no other, that the valve is always in a chamber, and that
-none fills or drains as time passes. A chamber's type has only the two states. That one key, click
-or tap makes one press, even if it's held, is only tested.
+### One press changes exactly one chamber, which is always either full or empty
 
-**Lift and tilt come from the sizes and positions of the flooded chambers.** Each chamber's volume
-and center are measured from the outline that's drawn. It's proved that each is smaller than the
-one outside it, that the shell's weight and its moments are exact sums over the chambers, and that a
-press moves the weight by just that chamber's water. The measuring is only tested, and so is the
-step from those sums to lift, tilt and motion. A test tries every possible shell, and none tilts as
-far as 50°.
+**Proved.** A chamber has only the two states. The valve is always in a chamber, and moves to the
+next at the end of each beat. A press changes the valve's chamber and no other. As time passes, none
+of a player's chambers fills or drains, and the page's clock can't make a press for them. However
+long a frame stalls, it swims half a beat at most, so the valve isn't carried past a chamber. The
+handler for a pointer going down makes one press for the main button, and none for any other.
 
-**Each pearl adds a chamber.** It's proved that the next pearl is caught just when it comes within
-the shell's reach, which is a circle, and that the shell always has seven chambers and one more for
-each pearl caught.
+**Only tested.** That one key, click or tap makes one press even if it's held, that a right click on
+the sea or the instruments makes none, and that none is taken while the dive stands still.
 
-**Pearls lie along a route that the page has already swum.** A pilot swims open water with the
-player's own physics, and drops pearls where it has been. The rock is then grown round its track.
-Every finished reef is checked by swimming those presses again. It's proved that no chart can be
-made unless that swim passes within 15 units of each pearl (a new shell's radius is 44), catches them
-all, and reaches the finish without a scrape. That the search finds such a reef is only tested. The
-route begins at the start, so after a mistake a pearl may be out of reach. "Watch the pilot" plays it.
+### Lift and tilt come from the sizes and positions of the flooded chambers
 
-It's also proved that no star is earned without every pearl, and that recording a dive never takes
-a star or a best score away.
+**Proved.** Each chamber is smaller than the one outside it. The shell's weight and its moments are
+exact sums over the chambers, and a press moves them by just that chamber's water. The lift is the
+share of the shell that's air less the share that's water, so flooding any chamber gives less lift,
+and draining one gives more. Between the jet's pulses, that makes the shell sink or rise faster on
+the next tick. A shell that isn't swinging starts to turn toward its tilt. On every tick a dive
+swims by its own shell's load, its jet and the current. The surface and the rock change only its
+depth and how fast that's changing.
 
-Only tested: that each forecast line is what the dive then does, that the shell stays out of the
-rock, that following the advice clears the guided reefs, and what the page shows. Page tests read
-back the figures, and sample pixels of the dial, the sea and the chart. Nobody has listened to the
+**Only tested.** Whatever takes a sine or an arctangent. That's the measuring of each chamber from
+the outline that's drawn, the step from the moments to the tilt, and the direction of the jet. Tests
+try every possible shell: each balances at its tilt, and none tilts as far as 50°. Also only tested
+are how strong each force is, when the jet pulses, and that the shell never swims backward.
+
+### Each pearl adds a chamber
+
+**Proved.** The shell always has seven chambers and one more for each pearl caught. The next pearl
+is caught just when it touches the circle of the shell's radius. It stays the next until then, or
+until the whole shell is past the whole pearl, and what became of it never changes.
+
+**Only tested.** That pearls are far enough apart for none to be touched out of turn, and that the
+radius is 44 and grows by 2 with each pearl.
+
+### Pearls lie along a route that the page has already swum
+
+A pilot swims open water with the player's own physics, and drops pearls where it has been. The rock
+is then grown round its track. The route begins at the start, so after a mistake a pearl may be out
+of reach.
+
+**Checked as each reef is made,** by swimming the pilot's presses again. The search tries again if
+that fails, and panics after 500 tries.
+
+**Proved.** No chart can be made unless that swim passes within 15 units of each pearl, catches them
+all, and reaches the finish without being stopped by rock. That swim is made of a player's own
+presses and ticks, and the pilot that you watch repeats it tick for tick.
+
+**Only tested.** That the search finds a reef. The tests try the named reefs and some random ones,
+and slow/every_reef.stet, which is run by hand, has found all 99,999 uncharted ones.
+
+### Gold leads to the pearl
+
+**Proved.** Each point of a forecast is where the dive will be, with no press, with a press now, or
+with one in the middle of the numbered chamber's beat. A course is marked as catching the pearl just
+when the dive has caught it by the course's last point. No solid line or number is painted gold
+unless its course is so marked, and "Press now!" and "On course" are said only of such a course.
+
+**Only tested.** How far ahead the lines run, and where they mark a scrape. That a line which does
+catch the pearl is gold, and the color of the dots and of the pearl's ring. That following the
+advice clears the guided reefs.
+
+### Rock and stars
+
+**Proved.** Each tick leaves the shell within the room that was found between the roof and the
+floor, if there's any, and a dive with no scrapes has never been stopped by rock. A score's figures
+are the dive's own. No star is earned without every pearl and what its own title asks, and a dive as
+good as the pilot's earns all three. Recording a dive never takes a star or a best score away.
+
+**Only tested.** Finding that room, which looks at five points on each side of the shell, so that
+its rim can dip a few units into a sharp peak. That a long slide is one scrape. That the page
+records the player's dives and not the pilot's, and that the browser keeps them.
+
+### What the page shows
+
+It's proved that the sea's painter is given the shell's own radius. The rest is only tested. Page
+tests read back the figures, and sample pixels of the dial, the sea and the chart. One plays a dive
+through all nine sizes of shell, and reads its rim, its chambers, the valve's ring and the lift
+gauge at each. No test reads the digits that are painted on a canvas. Nobody has listened to the
 sound, and only its scale is tested.
 
 ## The code
