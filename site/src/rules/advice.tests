@@ -48,3 +48,12 @@ test "the advice clears each guided reef, whether it's taken early or late in a 
   chart = Chart.survey(waters, each(1, waters.seed))
   expect follow_advice(chart, each(2, 8, 14, 20, 26)).pearls_caught() == chart.waters.pearls
 }
+
+test "the words promise a pearl only for the advice that catches one" {
+  expect Advice.press_now.words() == "Press now!"
+  expect Advice.on_course.words() == "On course for the pearl. Leave the valve alone."
+  expect Advice.wait_for(3).words() == "Wait for the valve to reach chamber 3…"
+  for advice in [Advice.close_in, :rock_ahead, :hold, :all_done] {
+    expect advice.words() != "Press now!" and not advice.words().contains("pearl")
+  }
+}
