@@ -114,6 +114,15 @@ test "a pause stops the valve, and neither pausing nor resuming presses it" {
   expect order(tab) == "Flood 6" and counts(tab) == ["0 par 7", "0"]
 }
 
+test "a dive stays paused while Escape is held down" {
+  tab = dive_into("Rose Arches")
+  tab.key_down("escape")
+  wait(500ms)
+  tab.key_repeat("escape")
+  tab.key_up("escape")
+  expect tab.is_visible("Resume")
+}
+
 test "however slowly the frames come, the valve is seen in every chamber" {
   set_time_limit(120s)
   tab = dive_into("Rose Arches")
