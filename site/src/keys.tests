@@ -1,0 +1,60 @@
+import test_tabs { BrowserTab, css, wait }
+import ./playing { dive_into }
+
+with test_tabs
+
+// The heading of each dialog that's open.
+fn dialogs(tab: BrowserTab) -> List<Text> { tab.texts(css("dialog h2")) }
+
+// Repeats a key that's down, as a keyboard does, and then lets it go.
+fn hold_and_release(tab: BrowserTab, key: Str) {
+  for _ in 0..3 {
+    wait(300ms)
+    tab.key_repeat(key)
+  }
+
+  tab.key_up(key)
+}
+
+test "a key that's held from a dive into a pause leaves it paused" {
+  set_time_limit(120s)
+  key = each("escape", "space", "enter")
+  tab = dive_into("Rose Arches")
+  tab.key_down(key)
+  tab.hide()
+  tab.show()
+  hold_and_release(tab, key)
+  expect dialogs(tab) == ["Paused"]
+}
+
+test "a key that's held over the finish leaves the results on show" {
+  set_time_limit(180s)
+  key = each("space", "enter")
+  tab = dive_into("Glass Lagoon")
+  tab.resize(320, 200)
+  tab.key_down(key)
+  wait(55s)
+  hold_and_release(tab, key)
+  expect dialogs(tab) == ["The reef keeps its pearls"]
+}
+
+test "Escape closes one dialog each time that it goes down, however long it's held" {
+  set_time_limit(120s)
+  tab = dive_into("Rose Arches")
+  tab.click("Pause")
+  tab.click("How it works")
+  for still_open in [1, 0] {
+    tab.key_down("escape")
+    hold_and_release(tab, "escape")
+    expect dialogs(tab).size == still_open
+  }
+}
+
+test "Space still works a dialog's button when it's held on that button" {
+  tab = dive_into("Rose Arches")
+  tab.click("Pause")
+  expect dialogs(tab) == ["Paused"]
+  tab.key_down("space")
+  hold_and_release(tab, "space")
+  expect dialogs(tab).is_empty()
+}
