@@ -42,7 +42,8 @@ long a frame stalls, it swims half a beat at most, so the valve isn't carried pa
 handler for a pointer going down makes one press for the main button, and none for any other.
 
 **Only tested.** That one key, click or tap makes one press even if it's held, that a right click on
-the sea or the instruments makes none, and that none is taken while the dive stands still.
+the sea or the instruments makes none, and that none is taken while the dive stands still. That a
+key which is still held when the pause or the results appear does nothing to them.
 
 ### Lift and tilt come from the sizes and positions of the flooded chambers
 

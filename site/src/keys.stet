@@ -25,6 +25,12 @@ pub fn key_up(event: KeyEvent) {
   if event.key == " " and game.phase is :swimming | :winding(_) { event.prevent_default() }
 }
 
+// A keydown never leaves a dialog, so one that can appear under a held key has to call this. The
+// key's repeats would otherwise close it, or work the button that has just been given the focus.
+pub fn ignore_repeats(event: KeyEvent) {
+  if event.repeat and event.key is " " | "Enter" | "Escape" { event.prevent_default() }
+}
+
 pub fn key_down(event: KeyEvent) {
   if game.phase == :menu { return }
 

@@ -1,10 +1,15 @@
 import widgets/dialog
 import ./game
 import ./help { HelpButton }
+import ./keys
 import ./settings { Switches }
 
 pub view PauseDialog() {
-  <dialog.Dialog aria-label="Paused" on.close={game.resume()}>
+  <dialog.Dialog
+    aria-label="Paused"
+    on.close={game.resume()}
+    on.keydown={keys.ignore_repeats(event)}
+  >
     <h2>"Paused"</h2>
     <Switches/>
     <div><HelpButton/></div>

@@ -3,6 +3,7 @@ import browser
 import icons { Icon }
 import widgets/dialog
 import ./game
+import ./keys
 import ./paint/overview { paint_overview }
 import ./rules/logbook { Score, Star }
 
@@ -11,7 +12,12 @@ live is_pilot = game.session.helm == :pilot
 live waters = game.session.chart.waters
 
 pub view ResultsDialog() {
-  <dialog.AlertDialog class="results" aria-label="Results" on.close={game.show_menu()}>
+  <dialog.AlertDialog
+    class="results"
+    aria-label="Results"
+    on.close={game.show_menu()}
+    on.keydown={keys.ignore_repeats(event)}
+  >
     <hgroup>
       <h2>
         {if @is_pilot { "The pilot's dive" } else { verdict(@score) }}
