@@ -75,3 +75,25 @@ test "a shell that sinks earns nothing, and nor does watching the pilot" {
   tab.click("All reefs")
   expect tab.texts(css(".tally"))[0] == "0/4 pearls" and tab.count(css(".earned")) == 0
 }
+
+// Leaves a dive in the lagoon alone, up to the frame on which it crosses the finish and is
+// recorded.
+fn drift_to_the_finish(tab: BrowserTab) {
+  wait(30s)
+  for _ in 0..200 {
+    if tab.stored(:local, "nautilus-logbook") is not none { return }
+    wait(100ms)
+  }
+
+  panic("the dive didn't end")
+}
+
+test "Space that comes just after the finish doesn't throw the results away" {
+  set_time_limit(180s)
+  tab = dive_into("Glass Lagoon")
+  tab.resize(320, 200)
+  drift_to_the_finish(tab)
+  tab.press("space")
+  wait(2s)
+  expect tab.is_visible("1 of 4 pearls in Glass Lagoon, and a shell of 8 chambers.")
+}
