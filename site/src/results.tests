@@ -97,3 +97,31 @@ test "Space that comes just after the finish doesn't throw the results away" {
   wait(2s)
   expect tab.is_visible("1 of 4 pearls in Glass Lagoon, and a shell of 8 chambers.")
 }
+
+// A person can take most of a second to see that the dive is over, and to stop pressing.
+test "no way of pressing the valve does anything for a while after the finish" {
+  set_time_limit(180s)
+  tab = dive_into("Glass Lagoon")
+  tab.resize(320, 200)
+  (way, pointer) = (each("pointer", "space", "enter"), Vector { x: 240.0, y: 142.0 })
+  tab.point_at(css("#sea"), pointer.x, pointer.y)
+  drift_to_the_finish(tab)
+  for _ in 0..9 {
+    if way == "pointer" {
+      tab.pointer_down()
+      tab.pointer_up()
+    } else {
+      tab.press(way)
+    }
+
+    wait(100ms)
+  }
+
+  wait(1s)
+  expect tab.is_visible("1 of 4 pearls in Glass Lagoon, and a shell of 8 chambers.")
+  expect counts(tab) == ["0 par 7", "1"]
+
+  // The pointer was where it could do harm.
+  button = tab.bounding_box("Dive again")
+  expect 0.0 < pointer.x - button.x < button.width and 0.0 < pointer.y - button.y < button.height
+}
