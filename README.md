@@ -26,7 +26,7 @@ thin, numbered lines are for the chambers that the valve reaches next. Gold lead
 - Catching every pearl earns a star. Doing so without a scrape earns another, and so does doing it
   within par, which is the number of presses that the pilot used. The browser keeps your best.
 - A dive stands still for about a second before it starts, and half as long before it resumes. It
-  takes no presses then.
+  takes no presses then. It also stands still for a second at the finish, before the results show.
 
 ## The rules that it keeps
 
@@ -43,7 +43,8 @@ handler for a pointer going down makes one press for the main button, and none f
 
 **Only tested.** That one key, click or tap makes one press even if it's held, that a right click on
 the sea or the instruments makes none, and that none is taken while the dive stands still. That a
-key which is still held when the pause or the results appear does nothing to them.
+key which is still held when the pause or the results appear does nothing to them, and nor does a
+press that comes just after the finish.
 
 ### Lift and tilt come from the sizes and positions of the flooded chambers
 

@@ -17,12 +17,21 @@ const longest_frame = 0.1
 // A dive waits this long before it begins, so the second half of a double click is no press.
 const winding_seconds = 1.2
 
+// The results wait this long, so a press that was meant for the valve doesn't work their buttons.
+const stopping_seconds = 1.0
+
 // In the first reef, time slows to this pace while the advice is to press.
 const coached_pace = 0.3
 const slow_pace = 0.6
 
 // The pilot swims behind the menu.
-pub type Phase = menu | winding(seconds_left: F64) | swimming | paused | finished
+pub type Phase =
+  | menu
+  | winding(seconds_left: F64)
+  | swimming
+  | paused
+  | stopping(seconds_left: F64)
+  | finished
 
 pub live logbook = storage.slot("nautilus-logbook", Logbook {})
 
@@ -125,6 +134,10 @@ fn run_frame(seconds: F64) {
       if @session.is_over() { finish() }
     }
     :paused => {}
+    :stopping(left) => {
+      @scenery.run(seconds, @session)
+      @phase = if left > seconds { :stopping(left - seconds) } else { :finished }
+    }
     :finished => @scenery.run(seconds, @session)
   }
 }
@@ -148,7 +161,7 @@ fn show_off(seconds: F64) {
 }
 
 fn finish() {
-  @phase = :finished
+  @phase = :stopping(stopping_seconds)
   if @session.helm == :pilot { return }
 
   (waters, score) = (@session.chart.waters, @session.score())

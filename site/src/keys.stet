@@ -22,7 +22,9 @@ pub fn pointer_down(event: PointerEvent) {
 
 // Some browsers click the focused button when Space comes up, whatever became of its keydown.
 pub fn key_up(event: KeyEvent) {
-  if event.key == " " and game.phase is :swimming | :winding(_) { event.prevent_default() }
+  if event.key == " " and game.phase is :winding(_) | :swimming | :stopping(_) {
+    event.prevent_default()
+  }
 }
 
 // A keydown never leaves a dialog, so one that can appear under a held key has to call this. The

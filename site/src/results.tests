@@ -76,10 +76,11 @@ test "a shell that sinks earns nothing, and nor does watching the pilot" {
   expect tab.texts(css(".tally"))[0] == "0/4 pearls" and tab.count(css(".earned")) == 0
 }
 
-// Leaves a dive in the lagoon alone, up to the frame on which it crosses the finish and is
-// recorded.
+// Leaves a dive in the lagoon alone, up to the frame on which it ends and is recorded.
 fn drift_to_the_finish(tab: BrowserTab) {
-  wait(30s)
+  ticks = Route { reef: lagoon.reef(), presses: [] }.replay().end.ticks
+  wait(1s * ticks / 60 - 1s)
+  expect tab.stored(:local, "nautilus-logbook") is none
   for _ in 0..200 {
     if tab.stored(:local, "nautilus-logbook") is not none { return }
     wait(100ms)
