@@ -74,3 +74,25 @@ test "gold marks the lines that lead to the pearl, and no others" with test_tabs
   expect seen
     == Set.of(["gold dots", "white dots", "gold press", "red press", "gold branch", "white branch"])
 }
+
+// A number's disc is gold above and below its digits, where a line is far too thin to be.
+fn has_gold_number(twin: Twin, course: Course) -> Bool {
+  shown(course).any(point => {
+    [-8.5, 8.5].all(y => name_of(twin.in_sea(point + Vector { y })) == "gold")
+  })
+}
+
+test "a gold line has its number, even if it's the last chance of the pearl" with test_tabs {
+  set_time_limit(120s)
+  var twin = Twin()
+  while twin.session.dive.ticks < 276 { twin.run_frame() }
+  twin.press()
+  while twin.session.dive.ticks < 450 { twin.run_frame() }
+
+  // Only chamber 6 can save this dive, and it would have the pearl within a second of the press.
+  twin.look(it => {
+    golden = it.forecast().later.filter(branch => branch.course.catches_pearl())
+    expect golden.map(branch => (branch.chamber, branch.course.catch_at)) == [(6, some(8))]
+    expect has_gold_number(it, golden[0].course)
+  })
+}
