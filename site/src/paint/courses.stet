@@ -10,6 +10,12 @@ const white = "#ffffff"
 const label_point = 24
 
 pub fn paint_forecast(pen: Pen, forecast: Forecast, chamber: Int, boldness: F64) {
+  // A player who needs a press is shown the number of each chamber that would catch the pearl.
+  claim if forecast.is_time_to_press() { label(text: "{chamber}") called }
+  claim forecast.unpressed.catches_pearl() or every branch in forecast.later {
+    if branch.course.catches_pearl() { label(text: "{branch.chamber}") called }
+  }
+
   // A shell that's on course needs no advice, so the barbs step back.
   is_on_course = forecast.unpressed.catches_pearl()
   emphasis = if is_on_course { 0.35 } else { 1.0 }
