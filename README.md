@@ -91,11 +91,12 @@ and slow/every_reef.stet, which is run by hand, has found all 99,999 uncharted o
 **Proved.** Each point of a forecast is where the dive will be, with no press, with a press now, or
 with one in the middle of the numbered chamber's beat. A course is marked as catching the pearl just
 when the dive has caught it by the course's last point. No course's solid line or number is painted
-gold unless it's so marked, and the advice counts on a catch only for such a course.
+gold unless it's so marked, and the advice counts on a catch only for such a course. While the shell
+is off course, each press that's so marked has its chamber's number painted.
 
 **Only tested.** How far ahead the lines run, and where they mark a scrape. That a line which does
-catch the pearl is gold, and the color of the dots and of the pearl's ring. The advice's words, and
-that following it clears the guided reefs.
+catch the pearl is gold and has its number on it, and the color of the dots and of the pearl's ring.
+The advice's words, and that following it clears the guided reefs.
 
 ### Rock and stars
 

@@ -30,22 +30,27 @@ pub fn paint_forecast(pen: Pen, forecast: Forecast, chamber: Int, boldness: F64)
 
   paint_course(pen, forecast.pressed, color, 0.3 + 0.7 * emphasis, 4.5 * boldness)
   paint_scrape(pen, forecast.pressed, color)
+
+  // Gold numbers go over all the lines, with the soonest on top.
+  for branch in reverse forecast.later {
+    if branch.course.catches_pearl() and not is_on_course {
+      paint_number(pen, branch.course, branch.chamber, gold, 10.5 * boldness)
+    }
+  }
+
   paint_number(pen, forecast.pressed, chamber, color, 14.0 * boldness)
 }
 
 fn paint_branch(pen: Pen, branch: Branch, emphasis: F64, boldness: F64) {
-  is_promising = branch.course.catches_pearl() and emphasis == 1.0
-  color = if is_promising { gold } else { white }
-  opacity = if is_promising { 0.85 } else { emphasis * (0.52 - 0.04 * F64(branch.beats_away)) }
-  paint_course(
-    pen,
-    branch.course,
-    color,
-    opacity,
-    boldness * (if is_promising { 2.6 } else { 1.6 }),
-  )
+  if branch.course.catches_pearl() and emphasis == 1.0 {
+    paint_course(pen, branch.course, gold, 0.85, 2.6 * boldness)
+    return
+  }
+
+  opacity = emphasis * (0.52 - 0.04 * F64(branch.beats_away))
+  paint_course(pen, branch.course, white, opacity, 1.6 * boldness)
   pen.global_alpha = min(opacity * 2.0, 1.0)
-  paint_number(pen, branch.course, branch.chamber, color, 10.5 * boldness)
+  paint_number(pen, branch.course, branch.chamber, white, 10.5 * boldness)
   pen.global_alpha = 1.0
 }
 
@@ -84,7 +89,11 @@ fn paint_spine(pen: Pen, course: Course, boldness: F64) {
 fn paint_number(pen: Pen, course: Course, chamber: Int, color: Str, radius: F64) {
   proved require color != gold or course.catches_pearl()
 
-  center = shown(course).get(label_point) else return
+  // Short lines all end near the pearl or the finish, so only a gold one is numbered, at its end.
+  points = shown(course)
+  if points.size <= label_point and color != gold { return }
+
+  center = points[min(label_point, points.size - 1)]
   disc(pen, center, radius, color)
   label(pen, "{chamber}", center, radius * 1.25, "#10202c")
 }
