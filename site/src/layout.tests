@@ -24,3 +24,12 @@ test "the menu and the instruments fit a phone, a tablet and a laptop" {
   wait(200ms)
   expect_apart(tab, ".plaque, [aria-label=Pause], .instruments, .message p", width, height)
 }
+
+test "the dial is in the middle of a small phone's screen" {
+  tab = open_tab("/")
+  tab.set_frame_rate(10)
+  tab.resize(320, 568)
+  tab.click("Dive into Glass Lagoon")
+  dial = tab.bounding_box(css(".dial"))
+  expect (dial.x + dial.width / 2.0).is_near(160.0, 0.5)
+}
