@@ -23,6 +23,12 @@ test "the menu and the instruments fit a phone, a tablet and a laptop" {
   tab.click("Dive into Uncharted")
   wait(200ms)
   expect_apart(tab, ".plaque, [aria-label=Pause], .instruments, .message p", width, height)
+
+  // The instruments are placed by their box, so nothing may spill out of it.
+  box = tab.bounding_box(css(".instruments"))
+  for part in tab.bounding_boxes(css(".instruments > *")) {
+    expect box.x <= part.x and part.x + part.width <= box.x + box.width
+  }
 }
 
 test "the dial is in the middle of a small phone's screen" {
