@@ -2,7 +2,7 @@
   position: absolute;
   left: 18px;
   bottom: 16px;
-  width: var(--dial);
+  width: max-content;
   display: grid;
   justify-items: center;
 }
