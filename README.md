@@ -37,14 +37,16 @@ return, and those about the page also rest on Stet's experimental model of one.
 
 **Proved.** A chamber has only the two states. The valve is always in a chamber, and moves to the
 next at the end of each beat. A press changes the valve's chamber and no other. As time passes, none
-of a player's chambers fills or drains, and the page's clock can't make a press for them. However
-long a frame stalls, it swims half a beat at most, so the valve isn't carried past a chamber. The
-handler for a pointer going down makes one press for the main button, and none for any other.
+of a player's chambers fills or drains, and only the handlers for their keys and pointer can make a
+press for them. However long a frame stalls, the dive is never run for more than half a beat at
+once. A pointer going down makes one press at most, and none unless it's the main button. The click
+that follows it makes none.
 
-**Only tested.** That one key, click or tap makes one press even if it's held, that a right click on
-the sea or the instruments makes none, and that none is taken while the dive stands still. That a
-key which is still held when the pause or the results appear does nothing to them, and nor does a
-press that comes just after the finish.
+**Only tested.** That the dive is run only once in each frame, so that the valve isn't carried past
+a chamber. That one key, click or tap makes one press even if it's held, that a right click on the
+sea or the instruments makes none, and that none is taken while the dive stands still. That a key
+which is still held when the pause or the results appear does nothing to them, and nor does a press
+that comes just after the finish.
 
 ### Lift and tilt come from the sizes and positions of the flooded chambers
 

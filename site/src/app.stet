@@ -9,11 +9,14 @@ import ./pause { PauseDialog }
 import ./results { ResultsDialog }
 import ./rules/session { Session, short_frame }
 
-// However long a frame stalls, the valve isn't carried past a chamber.
+// However long a frame stalls, no one run of the dive carries the valve past a chamber.
 claim before Session.run(_, seconds) { not (seconds > short_frame) }
 
 // Every press goes through the one function that refuses it while the dive stands still.
 claim never uses Session.press except [game.press]
+
+// Only the player's own keys and pointer make one.
+claim never uses game.press except [keys.key_down, keys.pointer_down, keys.click]
 
 view Page() {
   <main class="dark" on.keydown={keys.key_down(event)} on.keyup={keys.key_up(event)}>

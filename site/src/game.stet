@@ -95,6 +95,8 @@ pub fn resume() {
 }
 
 pub fn press() {
+  claim Session.press.calls.size <= 1
+
   if not is_steering() { return }
   if @session.press() is some(event) { announce(event) }
 }

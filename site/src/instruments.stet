@@ -13,13 +13,7 @@ live verb = if @shell.fills[@shell.valve] == :full { "Drain" } else { "Flood" }
 
 pub view Instruments() {
   <section class="instruments" aria-label="Instruments" on.pointerdown={keys.pointer_down(event)}>
-    // A pointer has pressed the valve on its way down, so only a key's click is left for this.
-    <button
-      class="plain dial"
-      aria-label="Press the valve"
-      autofocus
-      on.click={if event.click_count == 0 { game.press() }}
-    >
+    <button class="plain dial" aria-label="Press the valve" autofocus on.click={keys.click(event)}>
       <canvas aria-hidden="true" on.mount={await paint_dial(element)}></canvas>
     </button>
     <p class="order">"{@verb} {@shell.number_of(@shell.valve)}"</p>

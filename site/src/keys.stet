@@ -20,6 +20,13 @@ pub fn pointer_down(event: PointerEvent) {
   if event.button == 0 { game.press() }
 }
 
+// A pointer has pressed the valve on its way down, so only a key's click is left for the dial.
+pub fn click(event: PointerEvent) {
+  claim game.press.calls.size == if event.click_count == 0 { 1 } else { 0 }
+
+  if event.click_count == 0 { game.press() }
+}
+
 // Some browsers click the focused button when Space comes up, whatever became of its keydown.
 pub fn key_up(event: KeyEvent) {
   if event.key == " " and game.phase is :winding(_) | :swimming | :stopping(_) {
