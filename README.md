@@ -82,8 +82,8 @@ of reach.
 that fails, and panics after 500 tries.
 
 **Proved.** No chart can be made unless that swim passes within 15 units of each pearl, catches them
-all, and reaches the finish without being stopped by rock. That swim is made of a player's own
-presses and ticks, and the pilot that you watch repeats it tick for tick.
+all, and reaches the finish without being stopped by rock, in just as many presses as par. That swim
+is made of a player's own presses and ticks, and the pilot that you watch repeats it tick for tick.
 
 **Only tested.** That the search finds a reef. The tests try the named reefs and some random ones,
 and slow/every_reef.stet, which is run by hand, has found all 99,999 uncharted ones.

@@ -24,6 +24,8 @@ pub type Chart { pub readonly waters: Waters, pub readonly seed: Int, pub readon
   claim every pearl in @route.reef.pearls {
     any point in @route.replay().track { (point - pearl).length() < 15.0 }
   }
+  // Par is the number of presses that the swim really made.
+  claim @route.replay().end.presses == @route.presses.size
 
 fn is_on_track(pearl: Vector, track: [Vector]) -> Bool {
   track.any(point => (point - pearl).length() < most_stray)
@@ -39,6 +41,7 @@ pub fn Chart.survey(waters: Waters, seed: Int) -> Chart {
     replay = route.replay()
     if not route.reef.pearls.all(pearl => is_on_track(pearl, replay.track)) { continue }
     end = replay.end
+    if end.presses != route.presses.size { continue }
     has_every_pearl = end.pearls_caught() == waters.pearls == route.reef.pearls.size
     if has_every_pearl and end.scrapes == 0 and end.is_over(route.reef) {
       return Chart { waters, seed, route }
