@@ -10,10 +10,29 @@ the tilt aims a jet that pulses by itself. Steer into the pearls, and each one a
 
 It's written in Stet, whose pages are experimental. It has been tried only in Chromium.
 
+## Open questions
+
+The spec doesn't settle these. Each says what the game does today, and what it could do instead.
+
+- **Should pearls and rock meet the shell's spiral outline?** They meet a circle. So a scrape can be
+  counted with 17 units of water showing, the drawn shell can sink 13 into rock, and a pearl that's
+  22 across can overlap it by 5 and be missed. Using the outline would change every reef.
+- **Should the next pearl always be in reach?** The route is swum only from the start. A search
+  finds no way to the next pearl about one time in 70 after a miss, and one in 1,400 with no miss.
+  The rest of the route could be laid again after each pearl, but a reef would then not be the same
+  for everyone.
+- **Should a pearl that's off the screen be pointed to?** Pearls can be over 900 units apart, and an
+  upright phone shows about 760 ahead. There, in about one uncharted reef in 45, the pilot makes a
+  press before its pearl is in sight. An arrow at the screen's edge could give its depth.
+- **Are two fingers one press?** Each finger is a press, so two together undo each other. Space or
+  a click is also a press with Ctrl held. The extra finger and those keys could be ignored.
+- **Should R and M work in the pause and the results?** They don't, though the help lists them, and
+  it opens from the pause.
+
 ## Playing
 
-Choose a reef, and press Space, click or tap to work the valve. Escape pauses, R starts over and M
-turns the sound off. The pause screen also has a slower pace.
+Choose a reef, and press Space, click or tap to work the valve. During a dive, Escape pauses, R
+starts over and M turns the sound off. The pause screen also has a slower pace.
 
 The dotted line is where you're going, and the red line is where a press would send you now. The
 thin, numbered lines are for the chambers that the valve reaches next. Gold leads to the pearl.

@@ -1,7 +1,7 @@
 // Which part of the sea a screen shows.
 import ../rules/vector { Vector }
 
-// A screen shows at least this much, so that the shell and the next pearl are both in it. That
+// A screen shows at least this much, so that a pearl is in it once the shell is within 700. That
 // includes room for the dial, which is behind the shell on a wide screen and below the reef on a
 // tall one.
 const least_if_wide = Vector { x: 1150.0, y: 800.0 }

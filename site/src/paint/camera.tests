@@ -1,4 +1,4 @@
-test "every screen shows the shell, and a pearl a whole leg ahead at any depth" {
+test "every screen shows the shell, and a pearl that's 700 ahead at any depth" {
   screen = each(
     Vector { x: 1280.0, y: 720.0 },
     Vector { x: 390.0, y: 844.0 },

@@ -1,4 +1,4 @@
-// The floor and the roof, drawn along the same lines that stop the shell.
+// The floor and the roof, drawn along the lines that stop the shell, with their corners rounded.
 import browser
 import math { tau }
 import ../rules/reef { Reef, Wall, column_width }
