@@ -18,7 +18,7 @@ The spec doesn't settle these. Each says what the game does today, and what it c
   counted with 17 units of water showing, the drawn shell can sink 13 into rock, and a pearl that's
   22 across can overlap it by 5 and be missed. Using the outline would change every reef.
 - **Should the next pearl always be in reach?** The route is swum only from the start. A search
-  finds no way to the next pearl about one time in 70 after a miss, and one in 1,400 with no miss.
+  found no way to the next pearl in 72 of 5,038 tries after a miss, and in 1 of 1,362 with no miss.
   The rest of the route could be laid again after each pearl, but a reef would then not be the same
   for everyone.
 - **Should a pearl that's off the screen be pointed to?** Pearls can be over 900 units apart, and an
@@ -58,8 +58,8 @@ return, and those about the page also rest on Stet's experimental model of one.
 next at the end of each beat. A press changes the valve's chamber and no other. As time passes, none
 of a player's chambers fills or drains, and only the handlers for their keys and pointer can make a
 press for them. However long a frame stalls, the dive is never run for more than half a beat at
-once. A pointer going down makes one press at most, and none unless it's the main button. The click
-that follows it makes none.
+once. The handler for a pointer going down makes one press at most, and none unless it's the main
+button. The dial's handler for the click that follows makes none.
 
 **Only tested.** That the dive is run only once in each frame, so that the valve isn't carried past
 a chamber. That one key, click or tap makes one press even if it's held, that a right click on the
