@@ -1,5 +1,5 @@
 import test_tabs { BrowserTab, css, wait }
-import ./playing { dive_into }
+import ./playing { counts, dive_into, order }
 
 with test_tabs
 
@@ -57,4 +57,24 @@ test "Space still works a dialog's button when it's held on that button" {
   tab.key_down("space")
   hold_and_release(tab, "space")
   expect dialogs(tab).is_empty()
+}
+
+test "two fingers that land together are one press, and a later finger is another" {
+  tab = dive_into("Rose Arches")
+  expect order(tab) == "Drain 7"
+  tab.finger_down(css("#sea"), 500.0, 300.0, finger: 1)
+  tab.finger_down(css("#sea"), 560.0, 300.0, finger: 2)
+  expect order(tab) == "Flood 7" and counts(tab) == ["1 par 10", "0"]
+  tab.finger_up(finger: 2)
+  wait(300ms)
+  tab.finger_down(css("#sea"), 560.0, 300.0, finger: 2)
+  expect counts(tab) == ["2 par 10", "0"]
+}
+
+test "two mouse clicks that are 50 ms apart are two presses" {
+  tab = dive_into("Rose Arches")
+  tab.click(css("#sea"))
+  wait(50ms)
+  tab.click(css("#sea"))
+  expect counts(tab) == ["2 par 10", "0"]
 }
