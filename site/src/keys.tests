@@ -1,3 +1,4 @@
+import random
 import test_tabs { BrowserTab, css, wait }
 import ./playing { counts, dive_into, order }
 
@@ -77,4 +78,51 @@ test "two mouse clicks that are 50 ms apart are two presses" {
   wait(50ms)
   tab.click(css("#sea"))
   expect counts(tab) == ["2 par 10", "0"]
+}
+
+// Puts a finger down beside any that are there already, or clicks the mouse.
+fn land(tab: BrowserTab, target: Str, finger: Int?) {
+  match finger {
+    some(number) => {
+      box = tab.bounding_box(css(target))
+      (x, y) = (box.width / 2.0 - 10.0 * F64(number), box.height / 2.0)
+      tab.finger_down(css(target), x, y, finger: number)
+    }
+    none => tab.click(css(target))
+  }
+}
+
+test "in any run of fingers and clicks, all press but a finger just after one that pressed" {
+  set_time_limit(180s)
+  tab = dive_into("Rose Arches")
+  tab.resize(320, 400)
+
+  // The 100 ms are real time, which is then not the dive's own.
+  tab.click("Pause")
+  tab.click("Slow clockwork, with more time to press")
+  tab.click("Resume")
+  wait(400ms)
+
+  // The run begins while the dive stands still, so its first fingers make no press.
+  var rng = random.new(1), presses = 0, since_finger = 1h, down = Set<Int>()
+  for step in 0..80 {
+    is_early = step < 12
+    gap = if is_early { 30ms } else { [0ms, 0ms, 30ms, 60ms, 99ms, 101ms, 300ms][rng.below(7)] }
+    wait(gap)
+    since_finger += gap
+
+    finger = if is_early or rng.below(4) > 0 { some(1 + rng.below(3)) } else { none }
+    if finger is some(number) {
+      if down.has(number) { tab.finger_up(finger: number) }
+      down.add(number)
+    }
+
+    land(tab, ["#sea", ".dial", ".order", ".gauges"][rng.below(4)], finger)
+    if not tab.screen().contains("Get ready") and (finger is none or since_finger > 100ms) {
+      presses += 1
+      if finger is not none { since_finger = 0ms }
+    }
+
+    expect (step, counts(tab)[0]) == (step, "{presses} par 10")
+  }
 }
