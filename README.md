@@ -24,10 +24,15 @@ The spec doesn't settle these. Each says what the game does today, and what it c
 - **Should a pearl that's off the screen be pointed to?** Pearls can be over 900 units apart, and an
   upright phone shows about 760 ahead. There, in about one uncharted reef in 45, the pilot makes a
   press before its pearl is in sight. An arrow at the screen's edge could give its depth.
-- **Are two fingers one press?** Each finger is a press, so two together undo each other. Space or
-  a click is also a press with Ctrl held. The extra finger and those keys could be ignored.
+- **Is a key or a click a press with Ctrl held?** It is, and it could be ignored.
 - **Should R and M work in the pause and the results?** They don't, though the help lists them, and
   it opens from the pause.
+
+## Decided rules and limits
+
+- **Fingers that land together are one press.** A finger that lands within 100 ms of real time after
+  a finger that pressed is no press, on the sea or the instruments. A later one is a press, even if
+  another is still down. Each click of a mouse or a pen is a press, however quick.
 
 ## Playing
 

@@ -94,11 +94,14 @@ pub fn resume() {
   if @phase == :paused { @phase = :winding(winding_seconds / 2.0) }
 }
 
-pub fn press() {
+// Returns false if the dive takes no presses just now.
+pub fn press() -> Bool {
   claim Session.press.calls.size <= 1
+  claim result == Session.press returned some(_)
 
-  if not is_steering() { return }
-  if @session.press() is some(event) { announce(event) }
+  if not is_steering() { return false }
+  announce(@session.press() else return false)
+  true
 }
 
 fn announce(event: Event) {

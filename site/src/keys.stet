@@ -11,20 +11,32 @@ pub const commands: List<Command<Shortcut>> = [
   Command { id: Shortcut.toggle_sound, label: "Sound on or off", keys: "m" },
 ]
 
+// Fingers that land within this many milliseconds are one tap.
+const tap_ms = 100.0
+
 var listener = shortcuts.Listener()
+
+// When the last finger that made a press landed, on the events' own clock.
+var tapped_at: F64? = none
 
 // The sea and the instruments press the valve as a finger or the main button goes down.
 pub fn pointer_down(event: PointerEvent) {
-  claim game.press.calls.size == if event.button == 0 { 1 } else { 0 }
+  spec is_same_tap = event.touch and old @tapped_at is some(at) and event.time_stamp - at <= 100.0
+  claim game.press.calls.size == if event.button == 0 and not is_same_tap { 1 } else { 0 }
+  claim if event.touch and game.press returned true {
+    identical(@tapped_at, some(event.time_stamp))
+  }
 
-  if event.button == 0 { game.press() }
+  if event.button != 0 { return }
+  if event.touch and @tapped_at is some(at) and event.time_stamp - at <= tap_ms { return }
+  if game.press() and event.touch { @tapped_at = event.time_stamp }
 }
 
 // A pointer has pressed the valve on its way down, so only a key's click is left for the dial.
 pub fn click(event: PointerEvent) {
   claim game.press.calls.size == if event.click_count == 0 { 1 } else { 0 }
 
-  if event.click_count == 0 { game.press() }
+  if event.click_count == 0 { _ = game.press() }
 }
 
 // Some browsers click the focused button when Space comes up, whatever became of its keydown.
@@ -46,7 +58,7 @@ pub fn key_down(event: KeyEvent) {
   // Space works the valve whichever button has the focus, and holding it down is one press.
   if event.key == " " {
     event.prevent_default()
-    if not event.repeat { game.press() }
+    if not event.repeat { _ = game.press() }
     return
   }
 
