@@ -126,3 +126,15 @@ test "in any run of fingers and clicks, all press but a finger just after one th
     expect (step, counts(tab)[0]) == (step, "{presses} par 10")
   }
 }
+
+test "with Ctrl or Alt held no key or click is a press, and with Shift it is" {
+  tab = dive_into("Rose Arches")
+  expect tab.is_focused("Press the valve")
+  for keys in ["ctrl+space", "alt+space", "ctrl+enter"] { tab.press(keys) }
+  tab.key_down("ctrl")
+  tab.click(css("#sea"))
+  tab.key_up("ctrl")
+  expect counts(tab) == ["0 par 10", "0"]
+  tab.press("shift+space")
+  expect counts(tab) == ["1 par 10", "0"]
+}
