@@ -16,7 +16,7 @@ claim before Session.run(_, seconds) { not (seconds > short_frame) }
 claim never uses Session.press except [game.press]
 
 // Only the player's own keys and pointer make one.
-claim never uses game.press except [keys.key_down, keys.pointer_down, keys.click]
+claim never uses game.press except [keys.space_down, keys.pointer_down, keys.click]
 
 view Page() {
   <main class="dark" on.keydown={keys.key_down(event)} on.keyup={keys.key_up(event)}>

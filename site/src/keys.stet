@@ -22,7 +22,9 @@ var tapped_at: F64? = none
 // The sea and the instruments press the valve as a finger or the main button goes down.
 pub fn pointer_down(event: PointerEvent) {
   spec is_same_tap = event.touch and old @tapped_at is some(at) and event.time_stamp - at <= 100.0
-  claim game.press.calls.size == if event.button == 0 and not is_same_tap { 1 } else { 0 }
+  spec is_plain = not (event.ctrl or event.alt or event.meta)
+  claim game.press.calls.size
+    == if event.button == 0 and is_plain and not is_same_tap { 1 } else { 0 }
   claim if event.touch and game.press returned true {
     identical(@tapped_at, some(event.time_stamp))
   }
@@ -34,7 +36,8 @@ pub fn pointer_down(event: PointerEvent) {
 
 // A pointer has pressed the valve on its way down, so only a key's click is left for the dial.
 pub fn click(event: PointerEvent) {
-  claim game.press.calls.size == if event.click_count == 0 { 1 } else { 0 }
+  spec is_plain = not (event.ctrl or event.alt or event.meta)
+  claim game.press.calls.size == if event.click_count == 0 and is_plain { 1 } else { 0 }
 
   if event.click_count == 0 { _ = game.press() }
 }
@@ -52,13 +55,20 @@ pub fn ignore_repeats(event: KeyEvent) {
   if event.repeat and event.key is " " | "Enter" | "Escape" { event.prevent_default() }
 }
 
+// Space works the valve whichever button has the focus, and holding it down is one press.
+pub fn space_down(event: KeyEvent) {
+  spec is_plain = not (event.ctrl or event.alt or event.meta)
+  claim game.press.calls.size == if is_plain and not event.repeat { 1 } else { 0 }
+
+  event.prevent_default()
+  if not event.repeat { _ = game.press() }
+}
+
 pub fn key_down(event: KeyEvent) {
   if game.phase == :menu { return }
 
-  // Space works the valve whichever button has the focus, and holding it down is one press.
   if event.key == " " {
-    event.prevent_default()
-    if not event.repeat { _ = game.press() }
+    space_down(event)
     return
   }
 
