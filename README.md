@@ -24,7 +24,6 @@ The spec doesn't settle these. Each says what the game does today, and what it c
 - **Should a pearl that's off the screen be pointed to?** Pearls can be over 900 units apart, and an
   upright phone shows about 760 ahead. There, in about one uncharted reef in 45, the pilot makes a
   press before its pearl is in sight. An arrow at the screen's edge could give its depth.
-- **Is a key or a click a press with Ctrl held?** It is, and it could be ignored.
 - **Should R and M work in the pause and the results?** They don't, though the help lists them, and
   it opens from the pause.
 
@@ -33,6 +32,8 @@ The spec doesn't settle these. Each says what the game does today, and what it c
 - **Fingers that land together are one press.** A finger that lands within 100 ms of real time after
   a finger that pressed is no press, on the sea or the instruments. A later one is a press, even if
   another is still down. Each click of a mouse or a pen is a press, however quick.
+- **Nothing is a press while Ctrl, Alt or Command is held,** whether it's a key, a click or a tap.
+  Shift makes no difference.
 
 ## Playing
 
@@ -63,14 +64,17 @@ return, and those about the page also rest on Stet's experimental model of one.
 next at the end of each beat. A press changes the valve's chamber and no other. As time passes, none
 of a player's chambers fills or drains, and only the handlers for their keys and pointer can make a
 press for them. However long a frame stalls, the dive is never run for more than half a beat at
-once. The handler for a pointer going down makes one press at most, and none unless it's the main
-button. The dial's handler for the click that follows makes none.
+once. Each key, click or finger that the page hears makes one press at most, and none with Ctrl, Alt
+or Command held. Nor does a repeat of Space, any button but the main one, or the click that follows
+a pointer's press. A finger that presses has its time kept, and a finger that lands within 100 ms of
+the kept time makes no press.
 
 **Only tested.** That the dive is run only once in each frame, so that the valve isn't carried past
-a chamber. That one key, click or tap makes one press even if it's held, that a right click on the
-sea or the instruments makes none, and that none is taken while the dive stands still. That a key
-which is still held when the pause or the results appear does nothing to them, and nor does a press
-that comes just after the finish.
+a chamber. That nothing but a finger's press changes the kept time, so that a tap with several
+fingers is one press and a later finger is another. That the browser's events come to one press for
+each key, click or tap even if it's held, and that none is taken while the dive stands still. That a
+key which is still held when the pause or the results appear does nothing to them, and nor does a
+press that comes just after the finish.
 
 ### Lift and tilt come from the sizes and positions of the flooded chambers
 

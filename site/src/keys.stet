@@ -29,7 +29,7 @@ pub fn pointer_down(event: PointerEvent) {
     identical(@tapped_at, some(event.time_stamp))
   }
 
-  if event.button != 0 { return }
+  if event.button != 0 or event.ctrl or event.alt or event.meta { return }
   if event.touch and @tapped_at is some(at) and event.time_stamp - at <= tap_ms { return }
   if game.press() and event.touch { @tapped_at = event.time_stamp }
 }
@@ -39,6 +39,7 @@ pub fn click(event: PointerEvent) {
   spec is_plain = not (event.ctrl or event.alt or event.meta)
   claim game.press.calls.size == if event.click_count == 0 and is_plain { 1 } else { 0 }
 
+  if event.ctrl or event.alt or event.meta { return }
   if event.click_count == 0 { _ = game.press() }
 }
 
@@ -61,6 +62,7 @@ pub fn space_down(event: KeyEvent) {
   claim game.press.calls.size == if is_plain and not event.repeat { 1 } else { 0 }
 
   event.prevent_default()
+  if event.ctrl or event.alt or event.meta { return }
   if not event.repeat { _ = game.press() }
 }
 

@@ -139,24 +139,17 @@ test "with Ctrl or Alt held no key or click is a press, and with Shift it is" {
   expect counts(tab) == ["1 par 10", "0"]
 }
 
-fn press_by(tab: BrowserTab, way: Str) {
-  match way {
-    "space" | "enter" => tab.press(way)
-    "finger" => tab.tap(css("#sea"))
-    target => tab.click(css(target))
-  }
-}
-
-test "every way of pressing works with Shift held, and none with Ctrl, Alt or Command" {
+// A test's finger carries no held keys, so taps are left to the claim.
+test "every key and click presses with Shift held, and none with Ctrl, Alt or Command" {
   set_time_limit(180s)
   tab = dive_into("Rose Arches")
   tab.resize(320, 400)
   var presses = 0
   for held in ["ctrl", "alt", "meta", "ctrl shift", "alt shift", "meta shift", "shift"] {
     for key in held.split(' ') { tab.key_down(key) }
-    for way in ["space", "enter", "finger", "#sea", ".dial", ".order"] {
+    for way in ["space", "enter", "#sea", ".dial", ".order"] {
       tab.focus("Press the valve")
-      press_by(tab, way)
+      if way is "space" | "enter" { tab.press(way) } else { tab.click(css(way)) }
       if held == "shift" { presses += 1 }
       expect "{held} {way}: {counts(tab)[0]}" == "{held} {way}: {presses} par 10"
     }
