@@ -167,3 +167,23 @@ test "Ctrl+Space is no press even if Ctrl is let go first" {
   hold_and_release(tab, "space")
   expect counts(tab) == ["0 par 10", "0"]
 }
+
+fn is_new_dive(tab: BrowserTab) -> Bool {
+  dialogs(tab).is_empty()
+    and tab.is_visible("Get ready. Space, a click or a tap presses the valve.")
+    and counts(tab) == ["0 par 10", "0"]
+}
+
+test "in the pause, M works the sound and R starts over, but not while the help is open" {
+  tab = dive_into("Rose Arches")
+  tab.press("space")
+  tab.press("escape")
+  tab.press("m")
+  expect not tab.is_checked("Sound") and dialogs(tab) == ["Paused"]
+  tab.click("How it works")
+  tab.press("r")
+  expect tab.is_visible("Got it") and counts(tab) == ["1 par 10", "0"]
+  tab.click("Got it")
+  tab.press("r")
+  expect is_new_dive(tab)
+}
