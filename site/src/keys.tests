@@ -187,3 +187,83 @@ test "in the pause, M works the sound and R starts over, but not while the help 
   tab.press("r")
   expect is_new_dive(tab)
 }
+
+fn has_sound(tab: BrowserTab) -> Bool {
+  not (tab.stored(:local, "nautilus-settings") else "").contains(`"has_sound":false`)
+}
+
+// Holds M down, and expects it to work the sound once and leave the dialogs as they were.
+fn expect_m_works(tab: BrowserTab) {
+  (had_sound, open) = (has_sound(tab), dialogs(tab))
+  tab.key_down("m")
+  tab.key_repeat("m")
+  tab.key_up("m")
+  expect has_sound(tab) != had_sound and dialogs(tab) == open
+}
+
+// Holds R down, and expects it to begin the player's own dive once.
+fn expect_r_works(tab: BrowserTab) {
+  tab.key_down("r")
+  expect is_new_dive(tab) and tab.texts(css("h1")) == ["Rose Arches"]
+  wait(1400ms)
+  tab.key_repeat("r")
+  tab.key_up("r")
+  tab.press("space")
+  expect counts(tab) == ["1 par 10", "0"]
+}
+
+test "R and M each act once, at any point of a dive and wherever the pause has its focus" {
+  set_time_limit(180s)
+  tab = dive_into("Rose Arches")
+  tab.resize(400, 400)
+  for place in ["swimming", "resuming", "Resume", "All reefs", "Sound", "How it works", "heading"] {
+    if place != "swimming" { tab.press("escape") }
+    match place {
+      "swimming" => {}
+      "resuming" => tab.click("Resume")
+      "heading" => tab.click(css("dialog h2"))
+      control => tab.focus(control)
+    }
+
+    expect_m_works(tab)
+    expect_r_works(tab)
+  }
+}
+
+test "R and M each act once in the results, of the player's dive or the pilot's" {
+  set_time_limit(240s)
+  tab = dive_into("Rose Arches")
+  tab.resize(320, 200)
+  wait(70s)
+  expect dialogs(tab) == ["The reef keeps its pearls"]
+  if each(false, true) {
+    tab.click("Watch the pilot")
+    wait(70s)
+    expect dialogs(tab) == ["The pilot's dive"]
+  }
+
+  expect_m_works(tab)
+
+  // A click outside leaves the results open, with none of their buttons focused.
+  tab.point_at(css("dialog"), -4.0, 50.0)
+  tab.pointer_down()
+  tab.pointer_up()
+  expect_m_works(tab)
+  expect_r_works(tab)
+}
+
+test "R and M do nothing in the menu or the help" {
+  set_time_limit(120s)
+  place = each("menu", "menu's help", "pause's help")
+  tab = dive_into("Rose Arches")
+  tab.press("escape")
+  if place != "pause's help" { tab.click("All reefs") }
+  if place != "menu" { tab.click("How it works") }
+  before = tab.screen()
+  for text in [none, some(if place == "menu" { "h1" } else { ".legend" })] {
+    if text is some(selector) { tab.click(css(selector)) }
+    tab.press("r")
+    tab.press("m")
+    expect tab.screen() == before and has_sound(tab)
+  }
+}
