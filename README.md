@@ -24,8 +24,6 @@ The spec doesn't settle these. Each says what the game does today, and what it c
 - **Should a pearl that's off the screen be pointed to?** Pearls can be over 900 units apart, and an
   upright phone shows about 760 ahead. There, in about one uncharted reef in 45, the pilot makes a
   press before its pearl is in sight. An arrow at the screen's edge could give its depth.
-- **Should R and M work in the pause and the results?** They don't, though the help lists them, and
-  it opens from the pause.
 
 ## Decided rules and limits
 
@@ -34,6 +32,9 @@ The spec doesn't settle these. Each says what the game does today, and what it c
   another is still down. Each click of a mouse or a pen is a press, however quick.
 - **Nothing is a press while Ctrl, Alt or Command is held,** whether it's a key, a click or a tap.
   Shift makes no difference.
+- **R and M also work in the pause and the results.** M leaves the dialog open, and R begins the
+  player's own dive of the same reef, even after the pilot's. A held key acts once. They do nothing
+  in the menu, or while the help is open.
 
 ## Playing
 
@@ -74,7 +75,7 @@ a chamber. That nothing but a finger's press changes the kept time, so that a ta
 fingers is one press and a later finger is another. That the browser's events come to one press for
 each key, click or tap even if it's held, and that none is taken while the dive stands still. That a
 key which is still held when the pause or the results appear does nothing to them, and nor does a
-press that comes just after the finish.
+press that comes just after the finish. What R and M do on each screen.
 
 ### Lift and tilt come from the sizes and positions of the flooded chambers
 

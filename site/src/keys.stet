@@ -50,10 +50,13 @@ pub fn key_up(event: KeyEvent) {
   }
 }
 
-// A keydown never leaves a dialog, so one that can appear under a held key has to call this. The
-// key's repeats would otherwise close it, or work the button that has just been given the focus.
-pub fn ignore_repeats(event: KeyEvent) {
+// A keydown never leaves a dialog, so the pause and the results call this. Either can appear under
+// a held key, whose repeats would close it, or work the button that has just been given the focus.
+pub fn dialog_key_down(event: KeyEvent) {
   if event.repeat and event.key is " " | "Enter" | "Escape" { event.prevent_default() }
+
+  // Escape is left to close the dialog.
+  if not event.repeat and event.key != "Escape" { run_shortcut(event) }
 }
 
 // Space works the valve whichever button has the focus, and holding it down is one press.
@@ -80,6 +83,10 @@ pub fn key_down(event: KeyEvent) {
     return
   }
 
+  run_shortcut(event)
+}
+
+fn run_shortcut(event: KeyEvent) {
   match @listener.press(event, commands) {
     some(:pause) => game.pause()
     some(:start_over) => game.start_over(:player)

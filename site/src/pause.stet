@@ -8,7 +8,7 @@ pub view PauseDialog() {
   <dialog.Dialog
     aria-label="Paused"
     on.close={game.resume()}
-    on.keydown={keys.ignore_repeats(event)}
+    on.keydown={keys.dialog_key_down(event)}
   >
     <h2>"Paused"</h2>
     <Switches/>

@@ -16,7 +16,7 @@ pub view ResultsDialog() {
     class="results"
     aria-label="Results"
     on.close={game.show_menu()}
-    on.keydown={keys.ignore_repeats(event)}
+    on.keydown={keys.dialog_key_down(event)}
   >
     <hgroup>
       <h2>
