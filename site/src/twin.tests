@@ -7,6 +7,7 @@ import ./rules/chart { Chart }
 import ./rules/forecast { Forecast }
 import ./rules/session { Session }
 import ./rules/vector { Vector }
+import ./rules/waters { Waters }
 import ./scenery { Scenery }
 
 pub type Twin {
@@ -18,9 +19,9 @@ pub type Twin {
 }
 
 // The grotto has all eight pearls, dark water, and no guide to change the pace.
-pub fn Twin.new() -> Twin {
-  session = Session(Frozen.of(Chart.survey(:grotto, 7)), :player)
-  var twin = Twin { tab: dive_into("Lantern Grotto"), session, scenery: Scenery(session) }
+pub fn Twin.new(waters: Waters = :grotto) -> Twin {
+  session = Session(Frozen.of(Chart.survey(waters, waters.seed)), :player)
+  var twin = Twin { tab: dive_into(waters.title), session, scenery: Scenery(session) }
   twin.tab.resize(320, 200)
 
   // The two are set in step by the frame on which the valve first moves.
@@ -60,7 +61,9 @@ pub fn Twin.press(edit self) {
   if @session.press() is some(event) { @scenery.notice(event, @session) }
 }
 
-pub fn Twin.forecast(self) -> Forecast { Forecast(@session.dive, @session.chart.reef(), 6) }
+pub fn Twin.forecast(self) -> Forecast {
+  Forecast(@session.dive, @session.chart.reef(), @session.chart.waters.sight)
+}
 
 // This is true on one frame of each beat.
 pub fn Twin.is_mid_beat(self) -> Bool { 12 <= @session.dive.shell.dwell < 18 }

@@ -1,4 +1,5 @@
 import test_tabs { TestColor, css }
+import ../playing { counts }
 import ../rules/shell { Fill }
 import ../rules/spiral { Chamber, chambers }
 import ../twin { Twin }
@@ -108,4 +109,40 @@ test "at each size, the shell is drawn with its own radius and each chamber's wa
   expect sizes == [7, 8, 9, 10, 11, 12, 13, 14, 15]
   for place in 0..15 { expect seen.has((place, Fill.full)) }
   for place in 0..14 { expect seen.has((place, Fill.empty)) }
+}
+
+// Points of the ring, in radii. The rest of it is behind the animal.
+const ring = List.filled_by(12, i => Vector.at_angle(F64(20 * i - 145).to_radians()))
+
+// The ring's bright line is about 2 units wide, so this too sees one pearl's growth.
+fn Picture.has_ring(self) -> Bool {
+  ring.all(point => @color_at(point) == TestColor { r: 0xff, g: 0xe6, b: 0xa6, a: 255 })
+}
+
+test "the ring has a radius of 44, and of 46 after the first pearl" {
+  set_time_limit(120s)
+  var twin = Twin(:arches)
+  twin.look(it => expect in_sea(it).radius == 44.0 and in_sea(it).has_ring(), pixel_ratio: 2.0)
+  while twin.session.dive.fates.is_empty() {
+    twin.run_frame()
+    if twin.is_time_to_press() { twin.press() }
+  }
+
+  twin.look(it => expect in_sea(it).radius == 46.0 and in_sea(it).has_ring(), pixel_ratio: 2.0)
+}
+
+test "the ring is touching the floor when the first scrape is counted" {
+  set_time_limit(120s)
+  var twin = Twin(:arches)
+  while twin.session.dive.ticks < 762 { twin.run_frame() }
+  twin.look(it => expect counts(it.tab) == ["0 par 10", "0"])
+  twin.look(it => {
+    expect counts(it.tab) == ["0 par 10", "1"] and in_sea(it).has_ring()
+
+    // Somewhere the floor's pink crust is right outside the ring.
+    expect List.filled_by(30, i => F64(3 * i).to_radians()).any(angle => {
+      color = it.in_sea(it.session.position() + Vector.at_angle(angle) * 47.0)
+      color.r > 200 and color.r > color.g + 50
+    })
+  }, pixel_ratio: 2.0)
 }
