@@ -1,8 +1,11 @@
-import test_tabs { TestColor, css }
+import test_tabs { BrowserTab, TestColor, css, open_tab, wait }
 import ../playing { counts }
+import ../rules/dive { start }
 import ../rules/shell { Fill }
 import ../rules/spiral { Chamber, chambers }
+import ../rules/waters { Waters }
 import ../twin { Twin }
+import ./camera { Camera }
 
 with test_tabs
 
@@ -65,7 +68,8 @@ fn lift_of(fills: [Fill]) -> Text {
 // it's in.
 fn read_shell(twin: Twin) -> List<(Int, Fill)> {
   shell = twin.session.dive.shell
-  expect in_sea(twin).has_rim()
+  expect in_sea(twin).has_rim() and in_sea(twin).has_ring()
+  expect ring[..7].all(point => on_dial(twin).color_at(point) != ring_color)
   expect on_dial(twin).color_at(spot(F64(shell.valve) + 0.5, 1.0))
     == TestColor { r: 0xff, g: 0x6b, b: 0x5e, a: 255 }
   expect twin.tab.texts(css(".gauges dd"))[0] == lift_of(shell.fills)
@@ -82,7 +86,7 @@ fn read_shell(twin: Twin) -> List<(Int, Fill)> {
   seen
 }
 
-test "at each size, the shell is drawn with its own radius and each chamber's water" {
+test "at each size, the shell is drawn with its own radius, its ring and each chamber's water" {
   set_time_limit(180s)
   var twin = Twin(), seen = Set<(Int, Fill)>(), sizes = List<Int>()
   while sizes.size < 9 and not twin.session.is_over() {
@@ -114,10 +118,10 @@ test "at each size, the shell is drawn with its own radius and each chamber's wa
 // Points of the ring, in radii. The rest of it is behind the animal.
 const ring = List.filled_by(12, i => Vector.at_angle(F64(20 * i - 145).to_radians()))
 
+const ring_color = TestColor { r: 0xff, g: 0xe6, b: 0xa6, a: 255 }
+
 // The ring's bright line is about 2 units wide, so this too sees one pearl's growth.
-fn Picture.has_ring(self) -> Bool {
-  ring.all(point => @color_at(point) == TestColor { r: 0xff, g: 0xe6, b: 0xa6, a: 255 })
-}
+fn Picture.has_ring(self) -> Bool { ring.all(point => @color_at(point) == ring_color) }
 
 test "the ring has a radius of 44, and of 46 after the first pearl" {
   set_time_limit(120s)
@@ -145,4 +149,32 @@ test "the ring is touching the floor when the first scrape is counted" {
       color.r > 200 and color.r > color.g + 50
     })
   }, pixel_ratio: 2.0)
+}
+
+fn brightness(tab: BrowserTab, pixel: Vector) -> Int {
+  color = tab.color_at(css("#sea"), pixel.x, pixel.y)
+  (color.r + 2 * color.g + color.b) / 4
+}
+
+test "on a phone, the ring stands out from the water of every reef" {
+  set_time_limit(120s)
+  waters = Waters.all[each(0..Waters.all.size)]
+  tab = open_tab("/")
+  tab.resize(320, 568, pixel_ratio: 2.0)
+  tab.set_frame_rate(10)
+  tab.click("Dive into {waters.title}")
+  wait(200ms)
+
+  // A screen this tall shows every depth, so only the camera's place along the reef matters.
+  camera = Camera(Vector { x: 320.0, y: 568.0 }, start + Vector { x: 45.0 })
+
+  // The forecast's lines leave from the bow, and hide the water there.
+  for point in ring.filter(point => point.x < 0.8) {
+    water = brightness(tab, camera.on_screen(start + point * 52.0))
+
+    // A pixel is 1.4 units wide, so at the top the inner one takes in some of the shell's wall.
+    expect [44.0, 45.0].any(
+      radius => brightness(tab, camera.on_screen(start + point * radius)) > water + 50
+    )
+  }
 }

@@ -11,12 +11,20 @@ import ./marks { paint_finish, paint_pearls, paint_vents }
 import ./nautilus { Pose, paint_nautilus }
 import ./rock { paint_floor, paint_roof }
 import ./specks { paint_specks }
-import ./strokes { Pen, fit, glow }
+import ./strokes { Pen, fit, glow, trace_circle }
 import ./water { paint_water }
 
 pub fn paint_scene(pen: Pen, session: Session, forecast: Forecast, scenery: Scenery, pose: Pose) {
   // The shell is drawn at the size that it has to pearls and rock.
   claim before paint_nautilus(_, _, _, radius, _) { identical(radius, session.dive.radius()) }
+
+  // So is a ring round it, which is painted first and so hides no chamber.
+  claim paint_nautilus called
+  claim before paint_nautilus(_, _, middle, _, _) {
+    last trace_circle(_, center, radius) returned _
+      and identical(center, middle)
+      and identical(radius, session.dive.radius())
+  }
 
   // The line for a press has the number of the chamber that the press would change.
   claim before paint_forecast(_, _, chamber, _) {
