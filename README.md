@@ -14,9 +14,6 @@ It's written in Stet, whose pages are experimental. It has been tried only in Ch
 
 The spec doesn't settle these. Each says what the game does today, and what it could do instead.
 
-- **Should pearls and rock meet the shell's spiral outline?** They meet a circle. So a scrape can be
-  counted with 17 units of water showing, the drawn shell can sink 13 into rock, and a pearl that's
-  22 across can overlap it by 5 and be missed. Using the outline would change every reef.
 - **Should the next pearl always be in reach?** The route is swum only from the start. A search
   found no way to the next pearl in 72 of 5,038 tries after a miss, and in 1 of 1,362 with no miss.
   The rest of the route could be laid again after each pearl, but a reef would then not be the same
@@ -35,6 +32,10 @@ The spec doesn't settle these. Each says what the game does today, and what it c
 - **R and M also work in the pause and the results.** M leaves the dialog open, and R begins the
   player's own dive of the same reef, even after the pilot's. A held key acts once. They do nothing
   in the menu, or while the help is open.
+- **Pearls and rock meet a circle, which is shown as a brass ring** round the shell in the sea. It
+  grows with the shell, and the dial has none. It lies behind the shell, so it hides no chamber, and
+  the animal covers it at the stern. Rock is painted with its corners rounded, so at a sharp peak a
+  scrape can still come with 2 or 3 units of water showing.
 
 ## Playing
 
@@ -142,11 +143,14 @@ records the player's dives and not the pilot's, and that the browser keeps them.
 
 ### What the page shows
 
-It's proved that the sea's painter is given the shell's own radius. The rest is only tested. Page
-tests read back the figures, and sample pixels of the dial, the sea and the chart. One plays a dive
-through all nine sizes of shell, and reads its rim, its chambers, the valve's ring and the lift
-gauge at each. No test reads the digits that are painted on a canvas. Nobody has listened to the
-sound, and only its scale is tested.
+**Proved.** The sea's painter is given the shell's own radius. Just before the shell is painted, a
+circle is traced round its middle, with the radius that pearls and rock meet.
+
+**Only tested.** That this circle is then painted as a ring that can be seen, where the shell is.
+Page tests read back the figures, and sample pixels of the dial, the sea and the chart. One plays a
+dive through all nine sizes of shell, and reads its rim, its ring, its chambers, the valve's chamber
+and the lift gauge at each. No test reads the digits that are painted on a canvas. Nobody has
+listened to the sound, and only its scale is tested.
 
 ## The code
 

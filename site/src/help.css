@@ -12,6 +12,7 @@ p { color: var(--cream); font-size: 0.95rem; line-height: 1.5 }
 .pressed { border-top: 4px solid var(--valve) }
 .later { border-top: 2px solid #fff8 }
 .catching { border-top: 4px solid var(--gold) }
+.ring { flex: none; width: 22px; height: 22px; margin: 0 11px; border: 2px solid #ffe6a6; border-radius: 50% }
 
 /* A phone has no keys to list. */
 @media (pointer: coarse) {

@@ -38,5 +38,6 @@ view Legend() {
     <li><span class="line later"></span>"A press when the valve reaches that number"</li>
     <li><span class="line catching"></span>"A course that catches the pearl"</li>
     <li><Icon name={icons.x} class="cross"/>"Where you'd scrape the rock"</li>
+    <li><span class="ring"></span>"The ring round the shell is what meets pearls and rock"</li>
   </ul>
 }

@@ -7,6 +7,7 @@ test "the help opens from the menu, and closes again" {
   tab = open_tab("/")
   tab.click("How it works")
   expect tab.is_visible("Where you're going now")
+  expect tab.is_visible("The ring round the shell is what meets pearls and rock")
   tab.click("Got it")
   expect not tab.is_visible("Where you're going now") and tab.is_focused("How it works")
 }

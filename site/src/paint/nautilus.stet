@@ -1,6 +1,6 @@
 // The shell, cut open to show its chambers. The sea and the dial both show this picture.
 import browser
-import math { pi }
+import math { pi, tau }
 import ../rules/body { jet_ticks, ticks_per_pulse }
 import ../rules/dive { Dive }
 import ../rules/shell { Shell, ticks_per_beat }
@@ -12,6 +12,7 @@ import ./strokes { trace_shape, valve_color }
 
 const air = "#fbf3df"
 const water = "#1668c4"
+const ring_spokes = 12
 
 // How to show a shell, beyond what the dive says.
 pub data Pose {
@@ -37,6 +38,21 @@ pub fn paint_nautilus(pen: Pen, dive: Dive, center: Vector, radius: F64, pose: P
   paint_valve(pen, dive.shell, pose)
   if pose.has_numbers { paint_numbers(pen, dive, pose) }
   pen.restore()
+}
+
+// The circle that pearls and rock meet, as a wheel that the shell is mounted in. Its spokes lie
+// behind the shell, and show in the gap that the spiral leaves.
+pub fn paint_ring(pen: Pen, center: Vector, radius: F64, tilt: F64, boldness: F64) {
+  for i in 0..ring_spokes {
+    spoke = Vector.at_angle(tilt + tau * F64(i) / F64(ring_spokes))
+    trace_line(pen, [center, center + spoke * radius])
+    stroke(pen, dark_brass, 2.6)
+    stroke(pen, brass, 1.3)
+  }
+
+  trace_circle(pen, center, radius)
+  stroke(pen, dark_brass, 3.8 * boldness)
+  stroke(pen, bright_brass, 2.3 * boldness)
 }
 
 // The clockwork fills whatever the chambers haven't yet taken of the spiral's middle.

@@ -8,7 +8,7 @@ import ./colors { colors_of }
 import ./courses { paint_forecast, paint_lock }
 import ./life { paint_corals, paint_fish, paint_kelp }
 import ./marks { paint_finish, paint_pearls, paint_vents }
-import ./nautilus { Pose, paint_nautilus }
+import ./nautilus { Pose, paint_nautilus, paint_ring }
 import ./rock { paint_floor, paint_roof }
 import ./specks { paint_specks }
 import ./strokes { Pen, fit, glow, trace_circle }
@@ -56,5 +56,6 @@ pub fn paint_scene(pen: Pen, session: Session, forecast: Forecast, scenery: Scen
   paint_forecast(pen, forecast, dive.shell.number_of(dive.shell.valve), boldness)
   paint_pearls(pen, camera, reef, dive, time)
   paint_specks(pen, scenery.specks, colors)
+  paint_ring(pen, session.position(), dive.radius(), dive.body.tilt, boldness)
   paint_nautilus(pen, dive, session.position(), dive.radius(), pose)
 }
