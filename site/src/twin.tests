@@ -14,14 +14,16 @@ pub type Twin {
   pub readonly tab: BrowserTab,
   pub readonly session: Session,
   scenery: Scenery,
+  // The size of the window that it's looked at in.
+  screen: (Int, Int),
   // How many frames the page is behind. One long wait is much quicker than many short ones.
   lead: Int = 0,
 }
 
 // The grotto has all eight pearls, dark water, and no guide to change the pace.
-pub fn Twin.new(waters: Waters = :grotto) -> Twin {
+pub fn Twin.new(waters: Waters = :grotto, screen: (Int, Int) = (1280, 800)) -> Twin {
   session = Session(Frozen.of(Chart.survey(waters, waters.seed)), :player)
-  var twin = Twin { tab: dive_into(waters.title), session, scenery: Scenery(session) }
+  var twin = Twin { tab: dive_into(waters.title), session, scenery: Scenery(session), screen }
   twin.tab.resize(320, 200)
 
   // The two are set in step by the frame on which the valve first moves.
@@ -45,10 +47,10 @@ fn Twin.wait_for_page(edit self) {
   expect order(@tab) == "{verb} {shell.fills.size - shell.valve}"
 }
 
-// Runs one frame in a large window. It's otherwise kept small, since that's quicker to paint.
+// Runs one frame in the full window. It's otherwise kept small, since that's quicker to paint.
 pub fn Twin.look(edit self, at: fn(Twin), pixel_ratio: F64 = 1.0) {
   @wait_for_page()
-  @tab.resize(1280, 800, pixel_ratio: pixel_ratio)
+  @tab.resize(@screen.0, @screen.1, pixel_ratio: pixel_ratio)
   @run_frame()
   @wait_for_page()
   at(self)
@@ -75,7 +77,7 @@ pub fn Twin.is_time_to_press(self) -> Bool {
 
 pub fn Twin.is_growing(self) -> Bool { @scenery.newness > 0.0 }
 
-pub fn Twin.camera(self) -> Camera { Camera(Vector { x: 1280.0, y: 800.0 }, @scenery.focus) }
+pub fn Twin.camera(self) -> Camera { Camera(Vector { x: F64(@screen.0), y: F64(@screen.1) }, @scenery.focus) }
 
 pub fn Twin.in_sea(self, point: Vector) -> TestColor {
   pixel = @camera().on_screen(point)

@@ -1,5 +1,6 @@
-import test_tabs { BrowserTab, css, open_tab, wait }
+import test_tabs { BoundingBox, BrowserTab, css, open_tab, wait }
 import ../playing { color_at }
+import ../twin { Twin }
 
 with test_tabs
 
@@ -49,4 +50,68 @@ test "on a laptop, the first pearl is in sight from the start, and isn't marked"
   tab.click("Dive into Rose Arches")
   wait(200ms)
   expect has_pearl(tab, 339.0) and marker(tab) is none
+}
+
+// Expects the next pearl to be marked just if it's past the edge, and says whether it was.
+fn read_marker(twin: Twin) -> Bool {
+  camera = twin.camera()
+  width = camera.size.x * camera.scale
+  pearl = twin.session.dive.next_pearl(twin.session.chart.reef()) else return false
+  pixel = camera.on_screen(pearl)
+  expect is_marked(twin.tab, width, pixel.y) == (pixel.x > width)
+  pixel.x > width
+}
+
+test "all through a dive, the next pearl is marked at its depth just while it's past the edge" {
+  set_time_limit(300s)
+  (screen, is_steered) = each(((390, 800), true), ((320, 568), false), ((575, 400), true))
+  var twin = Twin(:vents, screen), marked = Set<Int>(), latest = -1
+  while twin.session.dive.next_pearl(twin.session.chart.reef()) is some(pearl) {
+    // It looks as each pearl becomes the next, and on the frames when that crosses the edge.
+    is_new = twin.session.dive.fates.size != latest
+    latest = twin.session.dive.fates.size
+    if is_new or -5.0 < pearl.x - twin.camera().right() < 18.0 {
+      twin.look(it => if read_marker(it) { marked.add(latest) })
+    } else {
+      twin.run_frame()
+    }
+
+    if is_steered and twin.is_time_to_press() { twin.press() }
+  }
+
+  // At least one of these came after a catch or a miss.
+  expect marked.size >= 2
+}
+
+test "the pilot's dive has the marker, but not behind the menu" {
+  set_time_limit(180s)
+
+  // The menu opens on the start of the same dive.
+  tab = open_on(390, 800)
+  wait(200ms)
+  expect marker(tab) is none
+  tab.click("Dive into Glass Lagoon")
+  tab.resize(320, 200)
+  wait(55s)
+  tab.click("Watch the pilot")
+  tab.resize(390, 800)
+  wait(200ms)
+  expect marker(tab) is not none
+}
+
+test "on an upright phone, nothing covers the marker at any depth that a pearl can have" {
+  (width, height) = each((320, 568), (360, 640), (390, 800))
+  tab = open_on(width, height)
+  tab.click("Dive into Rose Arches")
+  camera = Camera(Vector { x: F64(width), y: F64(height) }, Vector {})
+  (top, bottom) = (camera.on_screen(Vector { y: 90.0 }).y, camera.on_screen(Vector { y: 670.0 }).y)
+  lane = BoundingBox {
+    x: F64(width) - 23.0,
+    y: top - 12.0,
+    width: 23.0,
+    height: bottom - top + 24.0,
+  }
+
+  covers = tab.bounding_boxes(css(".hud > *, .message p, .instruments"))
+  expect not covers.any(box => box.overlaps(lane))
 }
