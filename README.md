@@ -10,18 +10,6 @@ the tilt aims a jet that pulses by itself. Steer into the pearls, and each one a
 
 It's written in Stet, whose pages are experimental. It has been tried only in Chromium.
 
-## Open questions
-
-The spec doesn't settle these. Each says what the game does today, and what it could do instead.
-
-- **Should the next pearl always be in reach?** The route is swum only from the start. A search
-  found no way to the next pearl in 72 of 5,038 tries after a miss, and in 1 of 1,362 with no miss.
-  The rest of the route could be laid again after each pearl, but a reef would then not be the same
-  for everyone.
-- **Should a pearl that's off the screen be pointed to?** Pearls can be over 900 units apart, and an
-  upright phone shows about 760 ahead. There, in about one uncharted reef in 45, the pilot makes a
-  press before its pearl is in sight. An arrow at the screen's edge could give its depth.
-
 ## Decided rules and limits
 
 - **Fingers that land together are one press.** A finger that lands within 100 ms of real time after
@@ -36,6 +24,11 @@ The spec doesn't settle these. Each says what the game does today, and what it c
   grows with the shell, and the dial has none. It lies behind the shell, so it hides no chamber, and
   the animal covers it at the stern. Rock is painted with its corners rounded, so at a sharp peak a
   scrape can still come with 2 or 3 units of water showing.
+- **A pearl that's out of sight is marked.** While the next pearl's middle is past the right edge of
+  the screen, two chevrons at that edge show its depth. They show in the player's dive and the
+  pilot's, from "Get ready" on, but not behind the menu.
+- **A pearl may be out of reach once the player has left the pilot's route,** even if none has been
+  missed. A reef has to be the same for everyone, so its pearls are never laid again during a dive.
 
 ## Playing
 
@@ -105,8 +98,7 @@ radius is 44 and grows by 2 with each pearl.
 ### Pearls lie along a route that the page has already swum
 
 A pilot swims open water with the player's own physics, and drops pearls where it has been. The rock
-is then grown round its track. The route begins at the start, so after a mistake a pearl may be out
-of reach.
+is then grown round its track.
 
 **Checked as each reef is made,** by swimming the pilot's presses again. The search tries again if
 that fails, and panics after 500 tries.
@@ -144,9 +136,12 @@ records the player's dives and not the pilot's, and that the browser keeps them.
 ### What the page shows
 
 **Proved.** The sea's painter is given the shell's own radius. Just before the shell is painted, a
-circle is traced round its middle, with the radius that pearls and rock meet.
+circle is traced round its middle, with the radius that pearls and rock meet. Unless the painter is
+told that it's behind the menu, it paints the marker just when the next pearl's middle is past the
+camera's right edge, at that edge and at that pearl's depth.
 
-**Only tested.** That this circle is then painted as a ring that can be seen, where the shell is.
+**Only tested.** That the circle is then painted as a ring that can be seen, where the shell is.
+That the marker can be seen, that the camera's edge is the screen's, and that the menu has no marker.
 Page tests read back the figures, and sample pixels of the dial, the sea and the chart. One plays a
 dive through all nine sizes of shell, and reads its rim, its ring, its chambers, the valve's chamber
 and the lift gauge at each. No test reads the digits that are painted on a canvas. Nobody has

@@ -41,7 +41,7 @@ view Page() {
 fn paint_sea(canvas: HTMLCanvasElement) {
   pen = canvas.get_context("2d") else return
   loop {
-    paint_scene(pen, game.session, game.forecast, game.scenery, game.pose())
+    paint_scene(pen, game.session, game.forecast, game.scenery, game.pose(), game.phase == :menu)
     _ = await Window.next_frame()
   }
 }

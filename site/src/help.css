@@ -7,12 +7,13 @@ p { color: var(--cream); font-size: 0.95rem; line-height: 1.5 }
 .legend { display: grid; gap: 7px; padding: 12px 14px; border-radius: 12px; background: #12486388; list-style: none }
 .legend li { display: flex; align-items: center; gap: 12px; margin: 0 }
 
-.line, .cross { flex: none; width: 44px }
+.line, .cross, .marker { flex: none; width: 44px }
 .present { border-top: 4px dotted #fff }
 .pressed { border-top: 4px solid var(--valve) }
 .later { border-top: 2px solid #fff8 }
 .catching { border-top: 4px solid var(--gold) }
 .ring { flex: none; width: 22px; height: 22px; margin: 0 11px; border: 2px solid #ffe6a6; border-radius: 50% }
+.marker { height: 26px; color: #f0cfe8 }
 
 /* A phone has no keys to list. */
 @media (pointer: coarse) {

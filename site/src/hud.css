@@ -77,6 +77,7 @@ dd small { font-size: 0.75rem; font-weight: 400 }
 }
 
 @media (orientation: portrait) {
-  .message { inset: 80px 12px auto }
+  /* This leaves the right edge to the marker of a shallow pearl. */
+  .message { inset: 80px 24px auto }
   .message p { padding: 6px 14px; font-size: 0.9rem }
 }

@@ -35,6 +35,35 @@ fn paint_pearl(pen: Pen, center: Vector, time: F64) {
   disc(pen, center - Vector { x: 2.2, y: 2.6 }, pearl_radius * 0.58, "#ffffff")
 }
 
+// Points from the right edge to the next pearl, while that's out of sight.
+pub fn paint_marker(pen: Pen, camera: Camera, reef: Reef, dive: Dive) {
+  spec next = reef.pearls.get(dive.fates.size)
+  spec edge = camera.corner.x + camera.size.x
+  claim paint_arrow called == (next is some(pearl) and pearl.x > edge)
+  claim before paint_arrow(_, at, _) {
+    next is some(pearl) and identical(at, Vector { x: edge, y: pearl.y })
+  }
+
+  pearl = dive.next_pearl(reef) else return
+  if pearl.x > camera.right() {
+    paint_arrow(pen, Vector { ..pearl, x: camera.right() }, 1.0 / camera.scale)
+  }
+}
+
+// Two chevrons, with nothing round or glowing about them. They're the same size on every screen.
+fn paint_arrow(pen: Pen, edge: Vector, pixel: F64) {
+  for back in [5.0, 13.0] {
+    tip = edge - Vector { x: back } * pixel
+    trace_line(pen, [
+      tip + Vector { x: -7.0, y: -9.0 } * pixel,
+      tip,
+      tip + Vector { x: -7.0, y: 9.0 } * pixel,
+    ])
+    stroke(pen, "#10202c", 6.0 * pixel)
+    stroke(pen, "#f0cfe8", 3.5 * pixel)
+  }
+}
+
 pub fn paint_vents(pen: Pen, camera: Camera, reef: Reef, time: F64) {
   for vent in reef.vents {
     if camera.sees(vent.x, vent_radius) { paint_vent(pen, vent, reef.floor.depth_at(vent.x), time) }

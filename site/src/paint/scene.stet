@@ -7,14 +7,14 @@ import ./camera { Camera }
 import ./colors { colors_of }
 import ./courses { paint_forecast, paint_lock }
 import ./life { paint_corals, paint_fish, paint_kelp }
-import ./marks { paint_finish, paint_pearls, paint_vents }
+import ./marks { paint_finish, paint_marker, paint_pearls, paint_vents }
 import ./nautilus { Pose, paint_nautilus, paint_ring }
 import ./rock { paint_floor, paint_roof }
 import ./specks { paint_specks }
 import ./strokes { Pen, fit, glow, trace_circle }
 import ./water { paint_water }
 
-pub fn paint_scene(pen: Pen, session: Session, forecast: Forecast, scenery: Scenery, pose: Pose) {
+pub fn paint_scene(pen: Pen, session: Session, forecast: Forecast, scenery: Scenery, pose: Pose, is_behind_menu: Bool) {
   // The shell is drawn at the size that it has to pearls and rock.
   claim before paint_nautilus(_, _, _, radius, _) { identical(radius, session.dive.radius()) }
 
@@ -30,6 +30,8 @@ pub fn paint_scene(pen: Pen, session: Session, forecast: Forecast, scenery: Scen
   claim before paint_forecast(_, _, chamber, _) {
     chamber == session.dive.shell.fills.size - session.dive.shell.valve
   }
+
+  claim paint_marker called == not is_behind_menu
 
   camera = Camera(fit(pen), scenery.focus)
   pen.scale(camera.scale, camera.scale)
@@ -58,4 +60,5 @@ pub fn paint_scene(pen: Pen, session: Session, forecast: Forecast, scenery: Scen
   paint_specks(pen, scenery.specks, colors)
   paint_ring(pen, session.position(), dive.radius(), dive.body.tilt, boldness)
   paint_nautilus(pen, dive, session.position(), dive.radius(), pose)
+  if not is_behind_menu { paint_marker(pen, camera, reef, dive) }
 }
