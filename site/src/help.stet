@@ -39,6 +39,8 @@ view Legend() {
     <li><span class="line catching"></span>"A course that catches the pearl"</li>
     <li><Icon name={icons.x} class="cross"/>"Where you'd scrape the rock"</li>
     <li><span class="ring"></span>"The ring round the shell is what meets pearls and rock"</li>
-    <li><Icon name={icons.chevrons_right} class="marker"/>"The depth of a pearl that's out of sight"</li>
+    <li>
+      <Icon name={icons.chevrons_right} class="marker"/>"The depth of a pearl that's out of sight"
+    </li>
   </ul>
 }

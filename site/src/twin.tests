@@ -77,7 +77,9 @@ pub fn Twin.is_time_to_press(self) -> Bool {
 
 pub fn Twin.is_growing(self) -> Bool { @scenery.newness > 0.0 }
 
-pub fn Twin.camera(self) -> Camera { Camera(Vector { x: F64(@screen.0), y: F64(@screen.1) }, @scenery.focus) }
+pub fn Twin.camera(self) -> Camera {
+  Camera(Vector { x: F64(@screen.0), y: F64(@screen.1) }, @scenery.focus)
+}
 
 pub fn Twin.in_sea(self, point: Vector) -> TestColor {
   pixel = @camera().on_screen(point)

@@ -14,7 +14,14 @@ import ./specks { paint_specks }
 import ./strokes { Pen, fit, glow, trace_circle }
 import ./water { paint_water }
 
-pub fn paint_scene(pen: Pen, session: Session, forecast: Forecast, scenery: Scenery, pose: Pose, is_behind_menu: Bool) {
+pub fn paint_scene(
+  pen: Pen,
+  session: Session,
+  forecast: Forecast,
+  scenery: Scenery,
+  pose: Pose,
+  is_behind_menu: Bool,
+) {
   // The shell is drawn at the size that it has to pearls and rock.
   claim before paint_nautilus(_, _, _, radius, _) { identical(radius, session.dive.radius()) }
 
