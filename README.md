@@ -138,14 +138,25 @@ records the player's dives and not the pilot's, and that the browser keeps them.
 **Proved.** The sea's painter is given the shell's own radius. Just before the shell is painted, a
 circle is traced round its middle, with the radius that pearls and rock meet. Unless the painter is
 told that it's behind the menu, it paints the marker just when the next pearl's middle is past the
-camera's right edge, at that edge and at that pearl's depth.
+camera's right edge, at that edge and at that pearl's depth. When a shell is numbered, each chamber
+gets one number, counting from 1 at the smallest. A line's number is on that line, and is that of
+the chamber to press for it.
 
 **Only tested.** That the circle is then painted as a ring that can be seen, where the shell is.
-That the marker can be seen, that the camera's edge is the screen's, and that the menu has no marker.
-Page tests read back the figures, and sample pixels of the dial, the sea and the chart. One plays a
-dive through all nine sizes of shell, and reads its rim, its ring, its chambers, the valve's chamber
-and the lift gauge at each. No test reads the digits that are painted on a canvas. Nobody has
-listened to the sound, and only its scale is tested.
+That the marker can be seen, that the camera's edge is the screen's, and that the menu has no
+marker. That the dial is numbered, that the order under it and the advice count the same way, and
+that a number comes out as the right digits. Page tests read back the figures, sample pixels of the
+dial, the sea and the chart, and read the digits 1 to 8 by their shapes. One plays a dive through
+all nine sizes of shell, and reads its rim, its ring, its chambers, the valve's chamber and the lift
+gauge at each.
+
+### With the sound off, the page is silent
+
+**Proved.** No event is played while the sound is off, and nothing else starts a tone.
+
+**Only tested.** That a press starts a tone while the sound is on, and the scale. No test hears what
+Web Audio makes of a tone, and nobody has listened. One that's ringing as the sound is turned off is
+left to die away, which takes about a second.
 
 ## The code
 

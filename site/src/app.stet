@@ -8,6 +8,10 @@ import ./paint/scene { paint_scene }
 import ./pause { PauseDialog }
 import ./results { ResultsDialog }
 import ./rules/session { Session, short_frame }
+import ./settings
+import ./sound { Speaker, WebAudio }
+
+with Speaker = WebAudio {}
 
 // However long a frame stalls, no one run of the dive carries the valve past a chamber.
 claim before Session.run(_, seconds) { not (seconds > short_frame) }
@@ -17,6 +21,11 @@ claim never uses Session.press except [game.press]
 
 // Only the player's own keys and pointer make one.
 claim never uses game.press except [keys.space_down, keys.pointer_down, keys.click]
+
+// With the sound off, no tone is started.
+claim before sound.play(_, _) { settings.has_sound }
+claim never uses Speaker except [sound.play]
+claim never uses sound.synthesize except [WebAudio.start]
 
 view Page() {
   <main class="dark" on.keydown={keys.key_down(event)} on.keyup={keys.key_up(event)}>

@@ -45,7 +45,7 @@ fn chime(pitch: F64, volume: F64, delay: F64) {
 }
 
 // A tone slides from one pitch to another as it dies away.
-data Tone {
+pub data Tone {
   from: F64,
   to: F64,
   volume: F64,
@@ -54,7 +54,20 @@ data Tone {
   wave: OscillatorType = :sine,
 }
 
-fn sound(tone: Tone) {
+// Every tone goes through this, so that a test can listen.
+pub port Speaker {
+  start(tone: Tone)
+}
+
+fn sound(tone: Tone) { Speaker.start(tone) }
+
+pub data WebAudio {}
+
+pub WebAudio is Speaker {
+  fn start(self, tone: Tone) { synthesize(tone) }
+}
+
+fn synthesize(tone: Tone) {
   context = @audio else return
   start = context.current_time + tone.delay
   end = start + tone.seconds

@@ -16,6 +16,13 @@ pub fn paint_forecast(pen: Pen, forecast: Forecast, chamber: Int, boldness: F64)
     if branch.course.catches_pearl() { label(text: "{branch.chamber}") called }
   }
 
+  // Each line that has a number has that of the chamber to press for it.
+  claim before paint_number(_, course, number, _, _) {
+    (identical(course, forecast.pressed) and number == chamber) or any branch in forecast.later {
+      identical(course, branch.course) and number == branch.chamber
+    }
+  }
+
   // A shell that's on course needs no advice, so the barbs step back.
   is_on_course = forecast.unpressed.catches_pearl()
   emphasis = if is_on_course { 0.35 } else { 1.0 }
@@ -88,6 +95,9 @@ fn paint_spine(pen: Pen, course: Course, boldness: F64) {
 
 fn paint_number(pen: Pen, course: Course, chamber: Int, color: Str, radius: F64) {
   proved require color != gold or course.catches_pearl()
+  claim before label(_, text, at, _, _, _) {
+    text == "{chamber}" and any point in course.points { identical(at, point) }
+  }
 
   // Short lines all end near the pearl or the finish, so only a gold one is numbered, at its end.
   points = shown(course)

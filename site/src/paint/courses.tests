@@ -1,5 +1,7 @@
 import test_tabs { TestColor }
+import ../playing { order }
 import ../twin { Twin }
+import ./digits { digit_at }
 
 fn name_of(color: TestColor) -> Text {
   if color.r > 180 and color.g > 160 and color.b < 150 { return "gold" }
@@ -95,4 +97,20 @@ test "a gold line has its number, even if it's the last chance of the pearl" wit
     expect golden.map(branch => (branch.chamber, branch.course.catch_at)) == [(6, some(8))]
     expect has_gold_number(it, golden[0].course)
   })
+}
+
+fn number_on(twin: Twin, course: Course, height: F64) -> Int {
+  digit_at(twin.tab, "#sea", twin.camera().on_screen(course.points[label_point]), height, false)
+}
+
+test "each line has the number of the chamber to press for it" with test_tabs {
+  set_time_limit(120s)
+  var twin = Twin(:arches)
+  while twin.session.dive.ticks < 294 { twin.run_frame() }
+  twin.look(it => {
+    forecast = it.forecast()
+    expect order(it.tab) == "Drain 4" and number_on(it, forecast.pressed, 17.5) == 4
+    expect forecast.later.map(branch => branch.beats_away) == [1, 2, 3, 4, 5, 6]
+    expect forecast.later.map(branch => number_on(it, branch.course, 13.1)) == [3, 2, 1, 7, 6, 5]
+  }, pixel_ratio: 2.0)
 }

@@ -149,6 +149,14 @@ fn paint_valve(pen: Pen, shell: Shell, pose: Pose) {
 }
 
 fn paint_numbers(pen: Pen, dive: Dive, pose: Pose) {
+  // Each chamber is labeled once, in its middle, counting from 1 at the smallest.
+  claim label.calls.size == dive.shell.fills.size
+  claim before label(_, text, at, _, _, _) {
+    place = label.calls.size
+    text == "{dive.shell.fills.size - place}"
+      and identical(at, spot(F64(place) + 0.5 - pose.newness, 0.68))
+  }
+
   for place, chamber in dive.shell.fills {
     center = spot(F64(place) + 0.5 - pose.newness, 0.68)
     height = 0.03 + 0.21 * (center - pole).length()

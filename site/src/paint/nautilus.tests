@@ -6,6 +6,7 @@ import ../rules/spiral { Chamber, chambers }
 import ../rules/waters { Waters }
 import ../twin { Twin }
 import ./camera { Camera }
+import ./digits { digit_at }
 
 with test_tabs
 
@@ -177,4 +178,27 @@ test "on a phone, the ring stands out from the water of every reef" {
       radius => brightness(tab, camera.on_screen(start + point * radius)) > water + 50
     )
   }
+}
+
+// The digit on each of the dial's chambers, from the largest to the smallest.
+fn numbers_on_dial(twin: Twin) -> List<Int> {
+  (dial, dive) = (on_dial(twin), twin.session.dive)
+  List.filled_by(dive.shell.fills.size, place => {
+    middle = spot(F64(place) + 0.5, 0.68)
+    pixel = dial.center + middle.turned(dive.body.tilt) * dial.radius
+    height = (0.03 + 0.21 * (middle - pole).length()) * dial.radius
+    digit_at(twin.tab, dial.canvas, pixel, height, dive.shell.fills[place] == :full)
+  })
+}
+
+test "the dial counts down from the largest chamber, and a new one takes the next number" {
+  set_time_limit(120s)
+  var twin = Twin(:arches)
+  twin.look(it => expect numbers_on_dial(it) == [7, 6, 5, 4, 3, 2, 1], pixel_ratio: 2.0)
+  while twin.session.dive.pearls_caught() == 0 or twin.is_growing() {
+    twin.run_frame()
+    if twin.is_time_to_press() { twin.press() }
+  }
+
+  twin.look(it => expect numbers_on_dial(it) == [8, 7, 6, 5, 4, 3, 2, 1], pixel_ratio: 2.0)
 }
