@@ -59,10 +59,10 @@ return, and those about the page also rest on Stet's experimental model of one.
 next at the end of each beat. A press changes the valve's chamber and no other. As time passes, none
 of a player's chambers fills or drains, and only the handlers for their keys and pointer can make a
 press for them. However long a frame stalls, the dive is never run for more than half a beat at
-once. Each key, click or finger that the page hears makes one press at most, and none with Ctrl, Alt
-or Command held. Nor does a repeat of Space, any button but the main one, or the click that follows
-a pointer's press. A finger that presses has its time kept, and a finger that lands within 100 ms of
-the kept time makes no press.
+once. The handlers for Space, for a pointer going down and for the dial's click each make one press
+at most, and none with Ctrl, Alt or Command held. Nor do they make one for a repeat of Space, for
+any button but the main one, or for the click that follows a pointer's press. A finger that presses
+has its time kept, and a finger that lands within 100 ms of the kept time makes no press.
 
 **Only tested.** That the dive is run only once in each frame, so that the valve isn't carried past
 a chamber. That nothing but a finger's press changes the kept time, so that a tap with several
@@ -152,11 +152,12 @@ gauge at each.
 
 ### With the sound off, the page is silent
 
-**Proved.** No event is played while the sound is off, and nothing else starts a tone.
+**Proved.** No event is played while the sound is off, and nothing else sends the speaker a tone.
 
-**Only tested.** That a press starts a tone while the sound is on, and the scale. No test hears what
-Web Audio makes of a tone, and nobody has listened. One that's ringing as the sound is turned off is
-left to die away, which takes about a second.
+**Only tested.** That a press starts a tone while the sound is on, and the scale. Tests listen at
+the speaker's port, so they don't hear Web Audio itself, and nobody has listened.
+
+A tone that's ringing as the sound is turned off is left to die away, which takes about a second.
 
 ## The code
 

@@ -17,6 +17,7 @@ pub fn paint_forecast(pen: Pen, forecast: Forecast, chamber: Int, boldness: F64)
   }
 
   // Each line that has a number has that of the chamber to press for it.
+  claim never uses label except [paint_number]
   claim before paint_number(_, course, number, _, _) {
     (identical(course, forecast.pressed) and number == chamber) or any branch in forecast.later {
       identical(course, branch.course) and number == branch.chamber

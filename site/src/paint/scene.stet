@@ -38,7 +38,11 @@ pub fn paint_scene(
     chamber == session.dive.shell.fills.size - session.dive.shell.valve
   }
 
+  // The marker is for this dive's own pearls, and only the menu goes without it.
   claim paint_marker called == not is_behind_menu
+  claim before paint_marker(_, _, place, swum) {
+    identical(place, session.chart.route.reef) and identical(swum, session.dive)
+  }
 
   camera = Camera(fit(pen), scenery.focus)
   pen.scale(camera.scale, camera.scale)
