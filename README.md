@@ -20,6 +20,11 @@ It's written in Stet, whose pages are experimental. It has been tried only in Ch
 - **R and M also work in the pause and the results.** M leaves the dialog open, and R begins the
   player's own dive of the same reef, even after the pilot's. A held key acts once. They do nothing
   in the menu, or while the help is open.
+- **Z works wherever R does,** even in the second between the finish and the results, but never in
+  the pilot's dive, its pause or its results. After a dive that caught every pearl, the results have
+  no button for it, and Z still goes back to the last pearl.
+- **Each step back counts as winding back once,** so Z twice in a row is "Wound back 2 times".
+  Winding back to the start is starting over, and costs nothing.
 - **Pearls and rock meet a circle, which is shown as a brass ring** round the shell in the sea. It
   grows with the shell, and the dial has none. It lies behind the shell, so it hides no chamber, and
   the animal covers it at the stern. Rock is painted with its corners rounded, so at a sharp peak a
@@ -32,11 +37,13 @@ It's written in Stet, whose pages are experimental. It has been tried only in Ch
 
 ## Playing
 
-Choose a reef, and press Space, click or tap to work the valve. During a dive, Escape pauses, R
-starts over and M turns the sound off. The pause screen also has a slower pace.
+Choose a reef, and press Space, click or tap to work the valve. During a dive, Escape pauses, Z
+winds back, R starts over and M turns the sound off. The pause screen also has a slower pace.
 
 The dotted line is where you're going, and the red line is where a press would send you now. The
 thin, numbered lines are for the chambers that the valve reaches next. Gold leads to the pearl.
+Numbers keep clear of each other, and no line runs over one. A number moves along its line to find
+room, and a thin white line that has none goes without.
 
 - There are five named reefs, and an uncharted one that's new each time. The first two say when to
   press, and the first also slows down for it.
@@ -47,6 +54,23 @@ thin, numbered lines are for the chambers that the valve reaches next. Gold lead
   within par, which is the number of presses that the pilot used. The browser keeps your best.
 - A dive stands still for about a second before it starts, and half as long before it resumes. It
   takes no presses then. It also stands still for a second at the finish, before the results show.
+- The dial's numbers and water can be read in every chamber, wherever the valve is.
+
+### Winding back
+
+Z, or the button that says "Back to pearl 2", winds the clockwork back so that you can try a pearl
+again. The button stands out once you've missed one, and the pause and the results offer it too.
+
+- A dive is bookmarked at each catch, until a pearl is missed. Winding back goes to the latest
+  bookmark that's at least a second of the dive's own time behind, and forgets any later one. So
+  doing it again at once goes one pearl further. With no such bookmark, it starts over.
+- Everything returns to how it was then, including Presses and Scrapes, and the dive stands still as
+  it does at a start.
+- The stretch that you gave up stays in the sea as a faint wake, with a dot at each press. Winding
+  back again before swimming on lengthens it. Otherwise a new wake replaces it.
+- **It costs the second and third stars.** A dive that was wound back to a pearl still counts toward
+  your best tally, and can earn "Every pearl". Starting over gives you a clean dive, with no wake.
+- There's no limit to how often, and a dive is recorded each time that it reaches the finish.
 
 ## The rules that it keeps
 
