@@ -36,6 +36,8 @@ pub fn Dive.new() -> Dive { Dive { shell: Shell(), body: Body { position: start 
 
 pub fn Dive.pearls_caught(self) -> Int { @fates.count(fate => fate == :caught) }
 
+pub fn Dive.has_missed(self) -> Bool { @fates.has(:missed) }
+
 pub fn Dive.radius(self) -> F64 { radius_with(@shell.fills.size) }
 
 pub fn radius_with(chambers: Int) -> F64 { 30.0 + 2.0 * F64(chambers) }

@@ -9,6 +9,9 @@ import ./vector { Vector }
 // The page proves that it never runs a dive for longer than this at once, in seconds.
 pub const short_frame = 0.2
 
+// A bookmark has to be this far behind, so that winding back again at once goes one pearl further.
+const least_rewind = ticks_per_second
+
 pub type Helm = player | pilot
 
 // Something that's worth a sound or a splash.
@@ -20,6 +23,11 @@ pub type Session {
   pub readonly dive: Dive = Dive(),
   // Where the shell was on each tick so far.
   pub readonly track: List<Vector> = [start],
+  // The tick of each press that the player has made and kept.
+  pub readonly press_ticks: List<Int> = [],
+  // A player's dive as it was at each catch, up to the first miss.
+  pub readonly bookmarks: List<Dive> = [],
+  pub readonly times_wound_back: Int = 0,
   // The part of a tick that has passed, and hasn't been swum yet.
   spare: F64 = 0.0,
 }
@@ -28,8 +36,8 @@ pub type Session {
   claim if @helm == :pilot {
     identical(some(@dive), played(Dive(), @chart.reef(), @chart.route.presses, @dive.ticks))
   }
-  // Only a press floods or drains a player's chamber.
-  claim every pub method except [press] {
+  // Only a press floods or drains a player's chamber, and only winding back takes one back.
+  claim every pub method except [press, wind_back] {
     if @helm == :player { is_left_alone(old @dive, @dive) }
   }
   claim every pub method { identical(@chart, old @chart) and @helm == old @helm }
@@ -69,12 +77,30 @@ pub fn Session.press(edit self) -> Event? {
   }
 
   if @helm == :pilot or @is_over() { return none }
+  @press_ticks.push(@dive.ticks)
   work_valve(edit @dive)
 }
 
 fn work_valve(edit dive: Dive) -> Event {
   dive.press()
   :pressed(dive.shell.fills[dive.shell.valve])
+}
+
+// The number of the pearl that winding back would return to, counting from 1.
+pub fn Session.way_back(self) -> Int? {
+  1 + try @bookmarks.find_last_where(mark => @dive.ticks - mark.ticks >= least_rewind)
+}
+
+// Returns false, and does nothing, if there's no bookmark to go back to.
+pub fn Session.wind_back(edit self) -> Bool {
+  pearl = @way_back() else return false
+  @bookmarks.truncate(pearl)
+  @dive = @bookmarks[pearl - 1]
+  @track.truncate(@dive.ticks + 1)
+  @press_ticks.truncate(@dive.presses)
+  @spare = 0.0
+  @times_wound_back += 1
+  true
 }
 
 // Swims as many whole ticks as fit in the time, and says what happened.
@@ -131,7 +157,7 @@ fn Session.tick(edit self, edit events: List<Event>) {
   spec presses = if old @helm == :pilot { old @chart.route.presses } else { [] }
   claim identical(some(@dive), played(old @dive, old @chart.reef(), presses, 1))
   claim @dive.ticks == old @dive.ticks + 1
-  claim identical(self, Session { ..old self, dive: @dive, track: @track })
+  claim identical(self, Session { ..old self, dive: @dive, track: @track, bookmarks: @bookmarks })
   claim if @helm == :player { is_left_alone(old @dive, @dive) }
 
   if @helm == :pilot and @chart.route.presses.has(@dive.ticks) {
@@ -143,6 +169,9 @@ fn Session.tick(edit self, edit events: List<Event>) {
   (pearl, scrapes) = (@dive.fates.size, @dive.scrapes)
   @dive.advance(@chart.reef())
   @track.push(@dive.body.position)
+  if @helm == :player and @dive.fates.size > pearl and not @dive.has_missed() {
+    @bookmarks.push(@dive)
+  }
 
   if @dive.shell.dwell == 0 { events.push(:beat) }
   if @dive.scrapes > scrapes { events.push(:scraped) }
