@@ -64,6 +64,8 @@ view Stars() {
 fn evidence(star: Star, score: Score) -> Text {
   match star {
     :every_pearl => "{score.pearls} of {score.out_of}"
+    _ if score.times_wound_back == 1 => "Wound back once"
+    _ if score.times_wound_back > 1 => "Wound back {score.times_wound_back} times"
     :no_scrapes => score.scrapes.with_noun("scrape", "scrapes")
     :within_par => "{score.presses.with_noun("press", "presses")}, par {score.par}"
   }

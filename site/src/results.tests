@@ -126,3 +126,10 @@ test "no way of pressing the valve does anything for a while after the finish" {
   button = tab.bounding_box("Dive again")
   expect 0.0 < pointer.x - button.x < button.width and 0.0 < pointer.y - button.y < button.height
 }
+
+test "beside the two stars that it costs, the results count the times that a dive was wound back" {
+  (times, words) =
+    each((1, "Wound back once"), (2, "Wound back 2 times"), (12, "Wound back 12 times"))
+  wound = Score { pearls: 5, out_of: 6, scrapes: 1, presses: 9, par: 10, times_wound_back: times }
+  expect Star.all.map(star => evidence(star, wound)) == ["5 of 6", words, words]
+}

@@ -8,7 +8,14 @@ pub table Star | title: Str {
   within_par   | "Every pearl, within par"
 }
 
-pub data Score { pearls: Int, out_of: Int, scrapes: Int, presses: Int, par: Int }
+pub data Score {
+  pearls: Int,
+  out_of: Int,
+  scrapes: Int,
+  presses: Int,
+  par: Int,
+  times_wound_back: Int,
+}
 
 pub fn Score.earns(self, star: Star) -> Bool {
   // Keeping away from the valve is no way to earn a star.
@@ -16,13 +23,18 @@ pub fn Score.earns(self, star: Star) -> Bool {
   claim if result and star == :no_scrapes { @scrapes == 0 }
   claim if result and star == :within_par { @presses <= @par }
 
-  // A dive that does as well as the pilot's earns them all.
-  claim if @pearls == @out_of and @scrapes == 0 and @presses <= @par { result }
+  // Winding back costs the second and third stars, but never the first.
+  spec is_unbroken = @times_wound_back == 0
+  claim if result and star != :every_pearl { is_unbroken }
+  claim if @pearls == @out_of and star == :every_pearl { result }
+
+  // An unbroken dive that does as well as the pilot's earns them all.
+  claim if is_unbroken and @pearls == @out_of and @scrapes == 0 and @presses <= @par { result }
 
   @pearls == @out_of and match star {
     :every_pearl => true
-    :no_scrapes => @scrapes == 0
-    :within_par => @presses <= @par
+    :no_scrapes => @times_wound_back == 0 and @scrapes == 0
+    :within_par => @times_wound_back == 0 and @presses <= @par
   }
 }
 

@@ -54,6 +54,7 @@ pub fn Session.score(self) -> Score {
   claim result.pearls == @dive.fates.count(fate => fate == :caught)
   claim result.out_of == @chart.route.reef.pearls.size and result.par == @chart.route.presses.size
   claim result.scrapes == @dive.scrapes and result.presses == @dive.presses
+  claim result.times_wound_back == @times_wound_back
 
   Score {
     pearls: @dive.pearls_caught(),
@@ -61,6 +62,7 @@ pub fn Session.score(self) -> Score {
     scrapes: @dive.scrapes,
     presses: @dive.presses,
     par: @chart.par(),
+    times_wound_back: @times_wound_back,
   }
 }
 

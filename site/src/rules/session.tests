@@ -101,6 +101,8 @@ test "winding back after a miss returns to the last catch, and the pilot's press
   swim_to(edit session, 9000, pilots_presses)
   expect session.dive.ticks == 3740 and session.dive == session.chart.route.replay().end
   expect session.track[..3740] == session.chart.route.replay().track
+  expect session.score()
+    == Score { pearls: 6, out_of: 6, scrapes: 0, presses: 10, par: 10, times_wound_back: 1 }
 }
 
 test "winding back again at once goes one pearl further, until there's none" {
