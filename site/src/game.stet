@@ -76,6 +76,18 @@ fn begin(chart: Frozen<Chart>, helm: Helm) {
   @phase = :winding(winding_seconds)
 }
 
+// Takes a player's dive back to its last pearl, or starts it over if there's none to go back to.
+pub fn wind_back() {
+  if @session.helm == :pilot { return }
+
+  if @session.wind_back() {
+    @scenery = Scenery(@session)
+    @phase = :winding(winding_seconds)
+  } else {
+    start_over(:player)
+  }
+}
+
 pub fn show_menu() {
   load(@session.chart, :pilot)
   @phase = :menu

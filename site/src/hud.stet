@@ -32,7 +32,9 @@ pub view Hud() {
     </button>
   </header>
   <div class="message" role="status">
-    if game.phase is :winding(_) and game.session.helm == :player {
+    if game.phase is :winding(_) and game.session.is_just_wound_back() {
+      <p>"Back at pearl {@score.pearls}. Get ready."</p>
+    } else if game.phase is :winding(_) and game.session.helm == :player {
       <p>"Get ready. Space, a click or a tap presses the valve."</p>
     } else if game.advice is some(advice) {
       <p class.urgent={advice is :press_now | :close_in}>{advice.words()}</p>

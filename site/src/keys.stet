@@ -3,10 +3,11 @@ import widgets/shortcuts { Command }
 import ./game
 import ./settings
 
-pub type Shortcut = pause | start_over | toggle_sound
+pub type Shortcut = pause | wind_back | start_over | toggle_sound
 
 pub const commands: List<Command<Shortcut>> = [
   Command { id: Shortcut.pause, label: "Pause", keys: "escape" },
+  Command { id: Shortcut.wind_back, label: "Wind back", keys: "z" },
   Command { id: Shortcut.start_over, label: "Start over", keys: "r" },
   Command { id: Shortcut.toggle_sound, label: "Sound on or off", keys: "m" },
 ]
@@ -89,6 +90,7 @@ pub fn key_down(event: KeyEvent) {
 fn run_shortcut(event: KeyEvent) {
   match @listener.press(event, commands) {
     some(:pause) => game.pause()
+    some(:wind_back) => game.wind_back()
     some(:start_over) => game.start_over(:player)
     some(:toggle_sound) => settings.toggle_sound()
     none => {}

@@ -1,11 +1,8 @@
 import random
 import test_tabs { BrowserTab, css, wait }
-import ./playing { counts, dive_into, order }
+import ./playing { counts, dialogs, dive_into, is_new_dive, order }
 
 with test_tabs
-
-// The heading of each dialog that's open.
-fn dialogs(tab: BrowserTab) -> List<Text> { tab.texts(css("dialog h2")) }
 
 // Repeats a key that's down, as a keyboard does, and then lets it go.
 fn hold_and_release(tab: BrowserTab, key: Str) {
@@ -168,12 +165,6 @@ test "Ctrl+Space is no press even if Ctrl is let go first" {
   expect counts(tab) == ["0 par 10", "0"]
 }
 
-fn is_new_dive(tab: BrowserTab) -> Bool {
-  dialogs(tab).is_empty()
-    and tab.is_visible("Get ready. Space, a click or a tap presses the valve.")
-    and counts(tab) == ["0 par 10", "0"]
-}
-
 test "in the pause, M works the sound and R starts over, but not while the help is open" {
   tab = dive_into("Rose Arches")
   tab.press("space")
@@ -252,7 +243,7 @@ test "R and M each act once in the results, of the player's dive or the pilot's"
   expect_r_works(tab)
 }
 
-test "R and M do nothing in the menu or the help" {
+test "R, M and Z do nothing in the menu or the help" {
   set_time_limit(120s)
   place = each("menu", "menu's help", "pause's help")
   tab = dive_into("Rose Arches")
@@ -264,6 +255,7 @@ test "R and M do nothing in the menu or the help" {
     if text is some(selector) { tab.click(css(selector)) }
     tab.press("r")
     tab.press("m")
+    tab.press("z")
     expect tab.screen() == before and has_sound(tab)
   }
 }

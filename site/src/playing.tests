@@ -17,6 +17,16 @@ pub fn order(tab: BrowserTab) -> Text { tab.texts(css(".order")).join("") }
 
 pub fn counts(tab: BrowserTab) -> List<Text> { tab.texts(css(".counts dd")) }
 
+// The heading of each dialog that's open.
+pub fn dialogs(tab: BrowserTab) -> List<Text> { tab.texts(css("dialog h2")) }
+
+// Whether a player's dive in Rose Arches is about to begin.
+pub fn is_new_dive(tab: BrowserTab) -> Bool {
+  dialogs(tab).is_empty()
+    and tab.is_visible("Get ready. Space, a click or a tap presses the valve.")
+    and counts(tab) == ["0 par 10", "0"]
+}
+
 // Presses whenever the page says to, until the results are shown, and counts the presses.
 pub fn follow_the_advice(tab: BrowserTab) -> Int {
   var presses = 0

@@ -16,8 +16,8 @@ pub type Twin {
   scenery: Scenery,
   // The size of the window that it's looked at in.
   screen: (Int, Int),
-  // How many frames the page is behind. One long wait is much quicker than many short ones.
-  lead: Int = 0,
+  // How far the page is behind. One long wait is much quicker than many short ones.
+  lead: Duration = 0ms,
 }
 
 // The grotto has all eight pearls, dark water, and no guide to change the pace.
@@ -29,19 +29,51 @@ pub fn Twin.new(waters: Waters = :grotto, screen: (Int, Int) = (1280, 800)) -> T
   // The two are set in step by the frame on which the valve first moves.
   while order(twin.tab) == "Drain 7" { wait(100ms) }
   while twin.session.dive.shell.valve == 0 { twin.run_frame() }
-  twin.lead = 0
+  twin.lead = 0ms
   twin
 }
 
-pub fn Twin.run_frame(edit self) {
-  for event in @session.run(0.1) { @scenery.notice(event, @session) }
-  @scenery.run(0.1, @session)
-  @lead += 1
+pub fn Twin.run_frame(edit self, length: Duration = 100ms) {
+  seconds = F64(length.ms()) / 1000.0
+  for event in @session.run(seconds) { @scenery.notice(event, @session) }
+  @scenery.run(seconds, @session)
+  @lead += length
+}
+
+// Stops a little way into the tick, where rounding can't set the page and the twin apart.
+pub fn Twin.swim_to(edit self, tick: Int) {
+  while @session.dive.ticks < tick and not @session.is_over() {
+    @run_frame(if @session.dive.ticks + 7 < tick { 100ms } else { 1ms })
+  }
+
+  @run_frame(5ms)
+  @wait_for_page()
+}
+
+pub fn Twin.press_on(edit self, ticks: [Int]) {
+  for tick in ticks {
+    @swim_to(tick)
+    @press()
+  }
+}
+
+// These two do to the twin what the test has just done to the page, by a key or a button.
+pub fn Twin.wind_back(edit self) {
+  if @session.wind_back() { @scenery = Scenery(@session) } else { @start_over() }
+}
+
+pub fn Twin.start_over(edit self) {
+  @session = Session(@session.chart, :player)
+  @scenery = Scenery(@session)
+}
+
+pub fn Twin.wait_until_moving(self) {
+  while @tab.screen().contains("Get ready") { wait(100ms) }
 }
 
 fn Twin.wait_for_page(edit self) {
-  wait(100ms * @lead)
-  @lead = 0
+  if @lead > 0ms { wait(@lead) }
+  @lead = 0ms
   shell = @session.dive.shell
   verb = if shell.fills[shell.valve] == :full { "Drain" } else { "Flood" }
   expect order(@tab) == "{verb} {shell.fills.size - shell.valve}"

@@ -28,6 +28,8 @@ pub type Session {
   // A player's dive as it was at each catch, up to the first miss.
   pub readonly bookmarks: List<Dive> = [],
   pub readonly times_wound_back: Int = 0,
+  // The tick that the dive was last wound back to.
+  wound_to: Int? = none,
   // The part of a tick that has passed, and hasn't been swum yet.
   spare: F64 = 0.0,
 }
@@ -93,6 +95,9 @@ pub fn Session.way_back(self) -> Int? {
   1 + try @bookmarks.find_last_where(mark => @dive.ticks - mark.ticks >= least_rewind)
 }
 
+// Whether the dive has been wound back to a pearl, and hasn't swum on from it yet.
+pub fn Session.is_just_wound_back(self) -> Bool { @wound_to == @dive.ticks }
+
 // Returns false, and does nothing, if there's no bookmark to go back to.
 pub fn Session.wind_back(edit self) -> Bool {
   pearl = @way_back() else return false
@@ -101,6 +106,7 @@ pub fn Session.wind_back(edit self) -> Bool {
   @track.truncate(@dive.ticks + 1)
   @press_ticks.truncate(@dive.presses)
   @spare = 0.0
+  @wound_to = @dive.ticks
   @times_wound_back += 1
   true
 }

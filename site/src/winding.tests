@@ -1,0 +1,156 @@
+// Winding back, as a player does it. Every dive here is in Rose Arches.
+import test_tabs { BrowserTab, css, open_tab, wait }
+import ./playing { counts, dialogs, dive_into, is_new_dive, order }
+import ./twin { Twin }
+
+with test_tabs
+
+pub const pilots_presses = [266, 406, 798, 994, 1498, 2002, 2282, 2590, 3206, 3430]
+
+// The pilot's first four presses catch two pearls, and by 33 s the third has been missed.
+pub fn after_a_miss(screen: (Int, Int) = (1280, 800)) -> Twin {
+  var twin = Twin(:arches, screen: screen)
+  twin.press_on(pilots_presses[..4])
+  twin.swim_to(1980)
+  twin
+}
+
+pub fn press_z(edit twin: Twin) {
+  twin.tab.press("z")
+  twin.wind_back()
+}
+
+fn swim_to_the_results(edit twin: Twin) {
+  twin.swim_to(9000)
+  wait(1300ms)
+}
+
+// How many pearls show as caught, and how many as missed.
+fn pearls(tab: BrowserTab) -> (Int, Int) {
+  (tab.count(css(".hud .pearl.caught")), tab.count(css(".hud .pearl.missed")))
+}
+
+fn message(tab: BrowserTab) -> List<Text> { tab.texts(css(".message p")) }
+
+fn stars(tab: BrowserTab) -> List<Text> { tab.texts(css(".results li small")) }
+
+// Makes all the pilot's presses, in a dive that's about to begin.
+fn expect_three_stars(edit twin: Twin) {
+  twin.wait_until_moving()
+  twin.press_on(pilots_presses)
+  swim_to_the_results(edit twin)
+  expect stars(twin.tab) == ["6 of 6", "0 scrapes", "10 presses, par 10"]
+  expect twin.tab.count(css(".results li.earned")) == 3
+}
+
+test "Z goes back to the last pearl, and the dive from there earns the first star alone" {
+  set_time_limit(300s)
+  var twin = after_a_miss()
+  tab = twin.tab
+  expect pearls(tab) == (2, 1) and counts(tab) == ["4 par 10", "1"]
+
+  press_z(edit twin)
+  expect message(tab) == ["Back at pearl 2. Get ready."] and pearls(tab) == (2, 0)
+  wait(1100ms)
+  tab.press("space")
+  expect order(tab) == "Flood 2" and counts(tab) == ["4 par 10", "0"]
+
+  twin.wait_until_moving()
+  twin.press_on(pilots_presses[4..])
+  swim_to_the_results(edit twin)
+  expect twin.session.dive.ticks == 3740 and counts(tab) == ["10 par 10", "0"]
+  expect stars(tab) == ["6 of 6", "Wound back once", "Wound back once"]
+  expect tab.count(css(".results li.earned")) == 1 and tab.is_focused("Next reef")
+
+  // A page that's loaded afresh has what was saved.
+  menu = open_tab("/")
+  expect menu.texts(css(".reef-arches .tally")) == ["6/6 pearls"]
+  expect menu.count(css(".earned")) == 1
+  menu.close()
+
+  tab.click("Dive again")
+  twin.start_over()
+  expect_three_stars(edit twin)
+}
+
+test "each Z goes one pearl further, and the dive that starts over can earn every star" {
+  set_time_limit(300s)
+  var twin = after_a_miss()
+  tab = twin.tab
+  press_z(edit twin)
+  wait(300ms)
+  press_z(edit twin)
+  expect message(tab) == ["Back at pearl 1. Get ready."] and pearls(tab) == (1, 0)
+  expect order(tab) == "Drain 4" and counts(tab) == ["2 par 10", "0"]
+
+  press_z(edit twin)
+  expect is_new_dive(tab) and pearls(tab) == (0, 0)
+  expect_three_stars(edit twin)
+}
+
+test "a held Z winds back once, from the dive, the pause, the finish or the results" {
+  set_time_limit(300s)
+  var twin = after_a_miss()
+  tab = twin.tab
+  for place in ["dive", "pause", "finish", "results"] {
+    match place {
+      "dive" => {}
+      "pause" => tab.press("escape")
+      "finish" => twin.swim_to(9000)
+      else => swim_to_the_results(edit twin)
+    }
+
+    expect dialogs(tab).size == if place is "pause" | "results" { 1 } else { 0 }
+    tab.press("ctrl+z")
+    expect message(tab).is_empty()
+
+    tab.key_down("z")
+    tab.key_repeat("z")
+    tab.key_up("z")
+    twin.wind_back()
+    expect message(tab) == ["Back at pearl 2. Get ready."] and dialogs(tab).is_empty()
+    twin.wait_until_moving()
+    twin.swim_to(1300)
+  }
+
+  // A later pause has nothing to say of the pearl.
+  tab.press("escape")
+  tab.click("Resume")
+  expect message(tab) == ["Get ready. Space, a click or a tap presses the valve."]
+}
+
+test "a scrape that came before the pearl still counts" {
+  set_time_limit(120s)
+  var twin = Twin(:arches)
+  twin.tab.press("r")
+  twin.start_over()
+  twin.wait_until_moving()
+  twin.press_on([14, 210])
+  twin.swim_to(1500)
+  expect counts(twin.tab) == ["2 par 10", "2"]
+  twin.tab.press("z")
+  expect counts(twin.tab) == ["2 par 10", "1"] and pearls(twin.tab) == (1, 0)
+}
+
+test "Z does nothing in the pilot's dive, its pause or its results" {
+  set_time_limit(300s)
+  tab = dive_into("Rose Arches")
+  tab.resize(320, 200)
+  wait(70s)
+  tab.click("Watch the pilot")
+  for place in ["dive", "pause", "results"] {
+    match place {
+      "dive" => wait(25s)
+      "pause" => tab.press("escape")
+      else => {
+        tab.click("Resume")
+        wait(42s)
+        expect dialogs(tab) == ["The pilot's dive"]
+      }
+    }
+
+    before = tab.screen()
+    tab.press("z")
+    expect tab.screen() == before and pearls(tab).0 >= 2
+  }
+}
