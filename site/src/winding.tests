@@ -64,6 +64,7 @@ test "Z goes back to the last pearl, and the dive from there earns the first sta
 
   // A page that's loaded afresh has what was saved.
   menu = open_tab("/")
+  menu.resize(900, 560)
   expect menu.texts(css(".reef-arches .tally")) == ["6/6 pearls"]
   expect menu.count(css(".earned")) == 1
   menu.close()
