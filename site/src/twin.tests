@@ -89,6 +89,14 @@ pub fn Twin.look(edit self, at: fn(Twin), pixel_ratio: F64 = 1.0) {
   @tab.resize(320, 200)
 }
 
+// The same for a dive that's standing still.
+pub fn Twin.look_while_still(self, at: fn(Twin)) {
+  @tab.resize(@screen.0, @screen.1)
+  wait(100ms)
+  at(self)
+  @tab.resize(320, 200)
+}
+
 pub fn Twin.press(edit self) {
   @wait_for_page()
   @tab.press("space")

@@ -12,6 +12,7 @@ import ./nautilus { Pose, paint_nautilus, paint_ring }
 import ./rock { paint_floor, paint_roof }
 import ./specks { paint_specks }
 import ./strokes { Pen, fit, glow, trace_circle }
+import ./wake { paint_wake }
 import ./water { paint_water }
 
 pub fn paint_scene(
@@ -60,12 +61,14 @@ pub fn paint_scene(
   paint_corals(pen, camera, reef, colors, time)
   paint_floor(pen, camera, reef, colors)
   paint_roof(pen, camera, reef, colors)
+
+  // A small screen gets bolder lines, so that they can still be read.
+  boldness = (0.7 / camera.scale).clamp(1.0, 1.6)
+  if session.wake is some(wake) { paint_wake(pen, camera, wake, boldness) }
   if dive.next_pearl(reef) is some(pearl) and forecast.unpressed.catches_pearl() {
     paint_lock(pen, pearl, time)
   }
 
-  // A small screen gets bolder lines, so that they can still be read.
-  boldness = (0.7 / camera.scale).clamp(1.0, 1.6)
   paint_forecast(pen, forecast, dive.shell.number_of(dive.shell.valve), boldness)
   paint_pearls(pen, camera, reef, dive, time)
   paint_specks(pen, scenery.specks, colors)

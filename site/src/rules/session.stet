@@ -17,6 +17,9 @@ pub type Helm = player | pilot
 // Something that's worth a sound or a splash.
 pub type Event = beat | pulse | pressed(Fill) | caught(Vector) | missed | scraped
 
+// A stretch that was given up by winding back to `tick`, and where each of its presses was made.
+pub data Wake { tick: Int, track: List<Vector>, presses: List<Vector> }
+
 pub type Session {
   pub readonly chart: Frozen<Chart>,
   pub readonly helm: Helm,
@@ -28,8 +31,7 @@ pub type Session {
   // A player's dive as it was at each catch, up to the first miss.
   pub readonly bookmarks: List<Dive> = [],
   pub readonly times_wound_back: Int = 0,
-  // The tick that the dive was last wound back to.
-  wound_to: Int? = none,
+  pub readonly wake: Wake? = none,
   // The part of a tick that has passed, and hasn't been swum yet.
   spare: F64 = 0.0,
 }
@@ -96,19 +98,30 @@ pub fn Session.way_back(self) -> Int? {
 }
 
 // Whether the dive has been wound back to a pearl, and hasn't swum on from it yet.
-pub fn Session.is_just_wound_back(self) -> Bool { @wound_to == @dive.ticks }
+pub fn Session.is_just_wound_back(self) -> Bool { @wake?.tick == @dive.ticks }
 
 // Returns false, and does nothing, if there's no bookmark to go back to.
 pub fn Session.wind_back(edit self) -> Bool {
   pearl = @way_back() else return false
+  @wake = @wake_since(@bookmarks[pearl - 1])
   @bookmarks.truncate(pearl)
   @dive = @bookmarks[pearl - 1]
   @track.truncate(@dive.ticks + 1)
   @press_ticks.truncate(@dive.presses)
   @spare = 0.0
-  @wound_to = @dive.ticks
   @times_wound_back += 1
   true
+}
+
+fn Session.wake_since(self, mark: Dive) -> Wake {
+  presses = @press_ticks[mark.presses..].map(tick => @track[tick])
+  var wake = Wake { tick: mark.ticks, track: @track[mark.ticks..], presses }
+  if @is_just_wound_back() and @wake is some(ahead) {
+    wake.track.extend(ahead.track[1..])
+    wake.presses.extend(ahead.presses)
+  }
+
+  wake
 }
 
 // Swims as many whole ticks as fit in the time, and says what happened.

@@ -141,6 +141,30 @@ test "a press on the very tick of a catch comes after its bookmark" {
   expect session.dive == in_arches(681, [266, 406]).dive and session.press_ticks == [266, 406]
 }
 
+test "the wake is what was given up, and grows until the dive swims on" {
+  var session = in_arches(1980, pilots_presses[..4])
+  swum = copy session.track
+  expect session.wake is none and session.wind_back()
+  expect session.wake == Wake { tick: 1202, track: swum[1202..], presses: [] }
+
+  if each(false, true) {
+    swim_to(edit session, 1203)
+    expect session.wind_back()
+    expect session.wake
+      == Wake { tick: 681, track: swum[681..=1203], presses: [swum[798], swum[994]] }
+  } else {
+    expect session.wind_back()
+    expect session.wake == Wake { tick: 681, track: swum[681..], presses: [swum[798], swum[994]] }
+  }
+}
+
+test "a wake that's lengthened keeps its dots" {
+  var session = in_arches(2100, pilots_presses)
+  swum = copy session.track
+  expect session.wind_back() and session.wind_back() and session.wind_back()
+  expect session.wake?.presses == pilots_presses[2..6].map(tick => swum[tick])
+}
+
 test "the pilot can't be wound back" {
   var session = session_in_arches(:pilot)
   _ = session.run(30.0)
