@@ -15,6 +15,10 @@
   background: var(--ink);
 }
 
+@media (orientation: portrait) {
+  :root { --dial: min(27vh, 60vw) }
+}
+
 main {
   position: fixed;
   inset: 0;

@@ -48,6 +48,29 @@ dd small { font-size: 0.75rem; font-weight: 400 }
   pointer-events: auto;
 }
 
+.back {
+  position: absolute;
+  top: 82px;
+  left: 16px;
+  display: flex;
+  align-items: center;
+  gap: 2px 8px;
+  min-height: 44px;
+  padding: 6px 14px;
+  border: 1px solid var(--edge);
+  border-radius: 14px;
+  background: var(--glass);
+  color: var(--cream);
+  font-size: 0.9rem;
+  font-weight: 700;
+  text-align: center;
+  cursor: pointer;
+  touch-action: manipulation;
+}
+
+.back.urgent { border-color: #4a2a12; background: var(--gold); color: var(--ink); box-shadow: 0 0 22px #ffe07a99 }
+.back:focus-visible { outline: 2px solid var(--cream); outline-offset: 2px }
+
 .message { inset: auto 16px 20px calc(var(--dial) + 90px); display: grid; justify-items: center }
 
 .message p {
@@ -76,7 +99,15 @@ dd small { font-size: 0.75rem; font-weight: 400 }
   .sound { display: none }
 }
 
+/* A wider button would cover the shell. */
+@media (max-width: 900px), (max-height: 560px), (orientation: portrait) {
+  .back { flex-direction: column; width: 76px; padding: 6px 3px; font-size: 0.8rem; line-height: 1.15; white-space: normal }
+}
+
 @media (orientation: portrait) {
+  /* It's beside the dial, and in front of the instruments' box, where a tap would be a press. */
+  .back { z-index: 1; top: auto; bottom: 58px; left: 6px; max-width: calc(50vw - var(--dial) / 2 - 11px) }
+
   /* This leaves the right edge to the marker of a shallow pearl. */
   .message { inset: 80px 24px auto }
   .message p { padding: 6px 14px; font-size: 0.9rem }

@@ -2,6 +2,7 @@
 import icons { Icon }
 import ./game
 import ./settings
+import ./winding { BackButton }
 
 live score = game.session.score()
 
@@ -31,6 +32,14 @@ pub view Hud() {
       <Icon name={icons.pause}/>
     </button>
   </header>
+  if game.session.helm == :player and game.phase is not :paused | :finished {
+    // A click leaves the focus on the dial, where Enter is a press.
+    <BackButton
+      class="plain back"
+      class.urgent={game.session.dive.has_missed()}
+      on.mousedown={event.prevent_default()}
+    />
+  }
   <div class="message" role="status">
     if game.phase is :winding(_) and game.session.is_just_wound_back() {
       <p>"Back at pearl {@score.pearls}. Get ready."</p>

@@ -57,7 +57,7 @@ dt { color: var(--brass); font-size: 0.75rem }
 dd { margin: 0; font-size: 0.85rem; font-weight: 700; font-variant-numeric: tabular-nums }
 
 @media (orientation: portrait) {
-  .instruments { --dial: min(27vh, 60vw); left: 50%; translate: -50% }
+  .instruments { left: 50%; translate: -50% }
 }
 
 @media (max-height: 480px) and (orientation: landscape) {

@@ -3,6 +3,7 @@ import ./game
 import ./help { HelpButton }
 import ./keys
 import ./settings { Switches }
+import ./winding { BackButton }
 
 pub view PauseDialog() {
   <dialog.Dialog
@@ -16,6 +17,7 @@ pub view PauseDialog() {
     <footer>
       <button on.click={game.show_menu()}>"All reefs"</button>
       <button on.click={game.start_over(:player)}>"Start over"</button>
+      if game.session.way_back() is not none { <BackButton/> }
       <button class="primary" autofocus on.click={game.resume()}>"Resume"</button>
     </footer>
   </dialog.Dialog>

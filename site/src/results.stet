@@ -6,6 +6,7 @@ import ./game
 import ./keys
 import ./paint/overview { paint_overview }
 import ./rules/logbook { Score, Star }
+import ./winding { BackButton }
 
 live score = game.session.score()
 live is_pilot = game.session.helm == :pilot
@@ -71,9 +72,12 @@ fn evidence(star: Star, score: Score) -> Text {
   }
 }
 
-// The main button goes on to another reef once this one has been cleared.
+// The main button goes on to another reef once this one has been cleared, and otherwise goes back
+// to the last pearl if it can.
 view Choices() {
   live is_cleared = not @is_pilot and @score.earns(:every_pearl)
+  live can_wind_back = not @is_cleared and game.session.way_back() is not none
+  live is_again_main = not @is_cleared and not @can_wind_back
   live following = if @waters == :uncharted { @waters } else { @waters.next() }
 
   <footer>
@@ -82,12 +86,13 @@ view Choices() {
       <button on.click={game.start_over(:pilot)}>"Watch the pilot"</button>
     }
     <button
-      class.primary={not @is_cleared}
-      autofocus={not @is_cleared}
+      class.primary={@is_again_main}
+      autofocus={@is_again_main}
       on.click={game.start_over(:player)}
     >
       if @is_pilot { "Your turn" } else { "Dive again" }
     </button>
+    if @can_wind_back { <BackButton class="primary" autofocus/> }
     if @is_cleared {
       <button class="primary" autofocus on.click={game.dive_into(@following)}>"Next reef"</button>
     }
