@@ -1,5 +1,6 @@
 // Steps that the page tests share.
 import test_tabs { BrowserTab, css, open_tab, wait }
+import ./rules/reef { Reef }
 import ./rules/vector { Vector }
 
 // Opens a reef, and waits until its dive has just begun. The frames are few, so tests are quick.
@@ -48,4 +49,12 @@ pub fn follow_the_advice(tab: BrowserTab) -> Int {
 pub fn color_at(tab: BrowserTab, selector: Str, point: Vector) -> Text {
   color = tab.color_at(css(selector), point.x, point.y)
   "#{color.r.hex(2)}{color.g.hex(2)}{color.b.hex(2)}"
+}
+
+// The color of the results' chart at a point of a reef. It shows 900 of depth, and 120 past each
+// end of the dive.
+pub fn on_chart(tab: BrowserTab, reef: Reef, point: Vector) -> Text {
+  box = tab.bounding_box(css(".results canvas"))
+  x = (point.x - 680.0) / (reef.finish - 560.0) * box.width
+  color_at(tab, ".results canvas", Vector { x, y: point.y / 900.0 * box.height })
 }

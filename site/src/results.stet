@@ -33,6 +33,8 @@ pub view ResultsDialog() {
       <figcaption>
         if not @is_pilot { <span class="yours">"Your route"</span> }
         <span class="pilots">"The pilot's route"</span>
+        <span class="caught">"Caught pearl"</span>
+        <span class="missed">"Missed pearl"</span>
       </figcaption>
     </figure>
     if not @is_pilot { <Stars/> }

@@ -1,5 +1,5 @@
 import test_tabs { BrowserTab, css, wait }
-import ./playing { color_at, counts, dive_into, follow_the_advice }
+import ./playing { counts, dive_into, follow_the_advice, on_chart }
 import ./rules/chart { Chart }
 import ./rules/pilot { Route }
 import ./rules/vector { Vector }
@@ -7,14 +7,6 @@ import ./rules/vector { Vector }
 with test_tabs
 
 const lagoon = Chart.survey(:lagoon, 1)
-
-// The chart's color at a point of the lagoon. It shows 900 of depth, and 120 past each end of the
-// dive.
-fn on_chart(tab: BrowserTab, point: Vector) -> Text {
-  box = tab.bounding_box(css(".results canvas"))
-  x = (point.x - 680.0) / (lagoon.reef().finish - 560.0) * box.width
-  color_at(tab, ".results canvas", Vector { x, y: point.y / 900.0 * box.height })
-}
 
 test "doing as the page says clears the first reef, and the logbook remembers" {
   set_time_limit(180s)
@@ -25,7 +17,7 @@ test "doing as the page says clears the first reef, and the logbook remembers" {
   expect tab.texts(css(".results li small")) == ["4 of 4", "0 scrapes", "{presses} presses, par 7"]
   expect tab.count(css(".results li.earned")) == 3 and tab.count(css(".pearl.caught")) == 4
   wait(300ms)
-  expect lagoon.reef().pearls.all(pearl => on_chart(tab, pearl) == "#ffffff")
+  expect lagoon.reef().pearls.all(pearl => on_chart(tab, lagoon.reef(), pearl) == "#ffffff")
 
   tab.press("space")
   expect tab.texts(css("h1")) == ["Kelp Gardens"]
@@ -61,8 +53,10 @@ test "a shell that sinks earns nothing, and nor does watching the pilot" {
   expect tab.texts(css(".results li small"))
     == ["0 of 4", "{sunk.end.scrapes} scrapes", "1 press, par 7"]
   expect tab.count(css(".results li.earned")) == 0 and tab.count(css(".pearl.missed")) == 4
-  expect lagoon.reef().pearls.all(pearl => on_chart(tab, pearl) == "#0a2440")
-  expect on_chart(tab, sunk.track[900]) == "#ff6b5e"
+  expect lagoon.reef().pearls.all(pearl => on_chart(tab, lagoon.reef(), pearl) == "#0a2440")
+  expect on_chart(tab, lagoon.reef(), sunk.track[900]) == "#ff6b5e"
+  expect tab.texts(css("figcaption span"))
+    == ["Your route", "The pilot's route", "Caught pearl", "Missed pearl"]
   expect tab.is_focused("Dive again") and not tab.is_visible("Next reef")
 
   tab.click("Watch the pilot")

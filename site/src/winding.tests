@@ -1,6 +1,7 @@
 // Winding back, as a player does it. Every dive here is in Rose Arches.
 import test_tabs { BrowserTab, css, open_tab, wait }
-import ./playing { counts, dialogs, dive_into, is_new_dive, order }
+import ./playing { counts, dialogs, dive_into, is_new_dive, on_chart, order }
+import ./rules/vector { Vector }
 import ./twin { Twin }
 
 with test_tabs
@@ -39,6 +40,11 @@ fn choices(tab: BrowserTab) -> List<Text> { tab.texts(css("dialog footer button"
 
 fn stars(tab: BrowserTab) -> List<Text> { tab.texts(css(".results li small")) }
 
+// Whether the player's route on the results' chart goes through this point of the sea.
+fn is_charted(twin: Twin, point: Vector) -> Bool {
+  on_chart(twin.tab, twin.session.chart.reef(), point) == "#ff6b5e"
+}
+
 // Makes all the pilot's presses, in a dive that's about to begin.
 fn expect_three_stars(edit twin: Twin) {
   twin.wait_until_moving()
@@ -54,6 +60,7 @@ test "Z goes back to the last pearl, and the dive from there earns the first sta
   tab = twin.tab
   expect pearls(tab) == (2, 1) and counts(tab) == ["4 par 10", "1"]
   expect button(tab) == ["Back to pearl 2"] and tab.count(css(".back.urgent")) == 1
+  given_up = twin.session.track[1950]
 
   press_z(edit twin)
   expect button(tab) == ["Back to pearl 1"] and tab.count(css(".back.urgent")) == 0
@@ -70,13 +77,18 @@ test "Z goes back to the last pearl, and the dive from there earns the first sta
   expect tab.count(css(".results li.earned")) == 1 and tab.is_focused("Next reef")
   expect choices(tab) == ["All reefs", "Watch the pilot", "Dive again", "Next reef"]
 
+  // The chart has the route that was kept, and not the one that was given up.
+  tab.resize(900, 560)
+  wait(200ms)
+  expect is_charted(twin, twin.session.track[1950]) and not is_charted(twin, given_up)
+
   // A page that's loaded afresh has what was saved.
   menu = open_tab("/")
-  menu.resize(900, 560)
   expect menu.texts(css(".reef-arches .tally")) == ["6/6 pearls"]
   expect menu.count(css(".earned")) == 1
   menu.close()
 
+  tab.resize(320, 200)
   tab.click("Dive again")
   twin.start_over()
   expect_three_stars(edit twin)
