@@ -3,7 +3,9 @@
 
 .hud { inset: 14px 16px auto; display: flex; align-items: start; gap: 8px }
 
+/* The title gives way, so that the buttons always fit. */
 .plaque {
+  min-width: 0;
   margin: 0;
   padding: 8px 14px;
   border: 1px solid var(--edge);
@@ -11,7 +13,7 @@
   background: var(--glass);
 }
 
-h1 { margin: 0; font-size: 1.1rem; line-height: 1.25; white-space: nowrap }
+h1 { margin: 0; font-size: 1.1rem; line-height: 1.25 }
 
 .pearls { display: flex; gap: 5px; margin: 4px 0 2px }
 
@@ -28,7 +30,7 @@ h1 { margin: 0; font-size: 1.1rem; line-height: 1.25; white-space: nowrap }
   background: linear-gradient(135deg, transparent 42%, var(--valve) 42% 58%, transparent 58%);
 }
 
-.counts { display: flex; gap: 16px; margin-left: auto }
+.counts { display: flex; flex: none; gap: 16px; margin-left: auto }
 dt { color: var(--brass); font-size: 0.75rem }
 dd { margin: 0; font-size: 1.05rem; font-weight: 700; font-variant-numeric: tabular-nums; white-space: nowrap }
 dd small { font-size: 0.75rem; font-weight: 400 }
@@ -97,6 +99,13 @@ dd small { font-size: 0.75rem; font-weight: 400 }
   .pearl { width: 11px; height: 11px }
   .counts { gap: 10px }
   .sound { display: none }
+}
+
+@media (max-width: 380px) {
+  .plaque { padding: 6px 7px }
+  .pearls { gap: 2px }
+  .pearl { width: 10px; height: 10px }
+  .counts { gap: 7px }
 }
 
 /* A wider button would cover the shell. */

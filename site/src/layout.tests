@@ -1,11 +1,12 @@
-import test_tabs { BrowserTab, css, open_tab, wait }
+import test_tabs { BrowserTab, css, open_blank_tab, open_tab, wait }
+import ./winding { after_a_miss, press_z }
 
 with test_tabs
 
 // Each of these is wholly on the screen, and none covers another.
-fn expect_apart(tab: BrowserTab, selector: Str, width: Int, height: Int) {
+fn expect_apart(tab: BrowserTab, selector: Str, width: Int, height: Int, least: Int = 5) {
   boxes = tab.bounding_boxes(css(selector))
-  expect boxes.size >= 5
+  expect boxes.size >= least
   for i, box in boxes {
     expect box.x >= 0.0 and box.x + box.width <= F64(width)
     expect box.y >= 0.0 and box.y + box.height <= F64(height)
@@ -38,4 +39,69 @@ test "the dial is in the middle of a small phone's screen" {
   tab.click("Dive into Glass Lagoon")
   dial = tab.bounding_box(css(".dial"))
   expect (dial.x + dial.width / 2.0).is_near(160.0, 0.5)
+}
+
+// From the smallest up, both ways round, and on each side of the widths where the layout changes.
+const screens = [
+  (320, 568),
+  (320, 800),
+  (360, 740),
+  (375, 667),
+  (390, 844),
+  (561, 568),
+  (568, 320),
+  (740, 360),
+  (768, 1024),
+  (901, 568),
+  (1280, 800),
+]
+
+test "on any screen, each of a dive's controls is whole and clear of the others" {
+  set_time_limit(240s)
+  (title, presses) = each(("Lantern Grotto", 15), ("Uncharted", 101))
+  tab = open_blank_tab()
+  tab.add_touch_screen()
+  tab.resize(320, 200)
+  tab.set_frame_rate(10)
+  tab.visit("/")
+  tab.click("Dive into {title}")
+  wait(1400ms)
+  for _ in 0..presses { tab.press("space") }
+
+  // Resuming brings the longest message back.
+  tab.press("escape")
+  tab.click("Resume")
+  for (width, height) in screens {
+    tab.resize(width, height)
+    expect tab.is_visible("Back to the start")
+    expect_apart(tab, ".hud > *, .back, .dial, .gauges, .message p", width, height, least: 6)
+    expect not tab.bounding_box(css(".back")).overlaps(tab.bounding_box(css(".order")))
+    expect not tab.overflows_horizontally(css(".plaque, .back"))
+  }
+}
+
+// Nothing has to be scrolled to.
+fn expect_dialog_fits(tab: BrowserTab) {
+  for (width, height) in screens.filter(screen => screen.1 >= 568) {
+    tab.resize(width, height)
+    expect_apart(tab, "dialog :is(h2, button)", width, height)
+    box = tab.bounding_box(css("dialog"))
+    for part in tab.bounding_boxes(css("dialog :is(h2, button)")) {
+      expect box.y < part.y and part.y + part.height < box.y + box.height
+    }
+  }
+
+  tab.resize(320, 200)
+}
+
+test "on a touch screen, the pause and the results fit with a button to wind back" {
+  set_time_limit(240s)
+  open_blank_tab().add_touch_screen()
+  var twin = after_a_miss()
+  twin.tab.press("escape")
+  expect_dialog_fits(twin.tab)
+  press_z(edit twin)
+  wait(50s)
+  expect twin.tab.is_focused("Back to pearl 2")
+  expect_dialog_fits(twin.tab)
 }

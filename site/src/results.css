@@ -16,3 +16,11 @@ ul { display: grid; gap: 8px; margin: 14px 0 0; padding: 14px 0 0; border-top: 1
 li { display: flex; align-items: center; gap: 10px; margin: 0; color: #fbf3dfaa }
 li.earned { color: var(--cream); font-weight: 600 }
 li small { margin-left: auto; font-weight: 400; white-space: nowrap }
+
+@media (max-width: 560px), (max-height: 640px) {
+  .results { padding: 14px; font-size: 0.85rem }
+  .results h2 { font-size: 1.3rem }
+  canvas { height: clamp(70px, 16vh, 160px) }
+  ul { gap: 5px; margin-top: 8px; padding-top: 8px }
+  footer :global(button) { flex: auto; padding-inline: 10px }
+}
