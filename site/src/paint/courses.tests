@@ -1,7 +1,6 @@
 import test_tabs { TestColor }
-import ../playing { order }
 import ../twin { Twin }
-import ./digits { digit_at }
+import ./numbers { place_numbers }
 
 fn name_of(color: TestColor) -> Text {
   if color.r > 180 and color.g > 160 and color.b < 150 { return "gold" }
@@ -14,14 +13,15 @@ fn name_of(color: TestColor) -> Text {
 fn clear_point(twin: Twin, course: Course, courses: [Course]) -> Vector? {
   reef = twin.session.chart.reef()
   others = courses.filter(other => other != course).flat_map(other => other.points)
-  points = shown(course)
+  numbers = place_numbers(twin.forecast(), 1, 1.0)
+  points = course.shown()
   points[..points.size * 2 / 3].first_where(point => {
     (top, bottom) = reef.room_at(point.x, 60.0)
     top < point.y < bottom
       and point.x < twin.camera().right()
       and (point - twin.session.position()).length() > 80.0
       and reef.pearls.all(pearl => (point - pearl).length() > 80.0)
-      and course.points.get(label_point).map(number => (point - number).length() > 16.0) != false
+      and numbers.all(number => (point - number.place.center).length() > 16.0)
       and others.all(other => (point - other).length() > 18.0)
   })
 }
@@ -79,7 +79,7 @@ test "gold marks the lines that lead to the pearl, and no others" with test_tabs
 
 // A number's disc is gold above and below its digits, where a line is far too thin to be.
 fn has_gold_number(twin: Twin, course: Course) -> Bool {
-  shown(course).any(point => {
+  course.shown().any(point => {
     [-8.5, 8.5].all(y => name_of(twin.in_sea(point + Vector { y })) == "gold")
   })
 }
@@ -97,20 +97,4 @@ test "a gold line has its number, even if it's the last chance of the pearl" wit
     expect golden.map(branch => (branch.chamber, branch.course.catch_at)) == [(6, some(8))]
     expect has_gold_number(it, golden[0].course)
   })
-}
-
-fn number_on(twin: Twin, course: Course, height: F64) -> Int {
-  digit_at(twin.tab, "#sea", twin.camera().on_screen(course.points[label_point]), height, false)
-}
-
-test "each line has the number of the chamber to press for it" with test_tabs {
-  set_time_limit(120s)
-  var twin = Twin(:arches)
-  while twin.session.dive.ticks < 294 { twin.run_frame() }
-  twin.look(it => {
-    forecast = it.forecast()
-    expect order(it.tab) == "Drain 4" and number_on(it, forecast.pressed, 17.5) == 4
-    expect forecast.later.map(branch => branch.beats_away) == [1, 2, 3, 4, 5, 6]
-    expect forecast.later.map(branch => number_on(it, branch.course, 13.1)) == [3, 2, 1, 7, 6, 5]
-  }, pixel_ratio: 2.0)
 }

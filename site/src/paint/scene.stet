@@ -9,6 +9,7 @@ import ./courses { paint_forecast, paint_lock }
 import ./life { paint_corals, paint_fish, paint_kelp }
 import ./marks { paint_finish, paint_marker, paint_pearls, paint_vents }
 import ./nautilus { Pose, paint_nautilus, paint_ring }
+import ./numbers { paint_line_numbers }
 import ./rock { paint_floor, paint_roof }
 import ./specks { paint_specks }
 import ./strokes { Pen, fit, glow, trace_circle }
@@ -35,9 +36,14 @@ pub fn paint_scene(
   }
 
   // The line for a press has the number of the chamber that the press would change.
-  claim before paint_forecast(_, _, chamber, _) {
-    chamber == session.dive.shell.fills.size - session.dive.shell.valve
+  claim before paint_line_numbers(_, numbered, chamber, _, _) {
+    identical(numbered, forecast)
+      and chamber == session.dive.shell.fills.size - session.dive.shell.valve
   }
+
+  // No line is painted over a number.
+  claim paint_line_numbers called
+  claim before paint_forecast(_, _, _) { paint_line_numbers never called }
 
   // The marker is for this dive's own pearls, and only the menu goes without it.
   claim paint_marker called == not is_behind_menu
@@ -69,10 +75,11 @@ pub fn paint_scene(
     paint_lock(pen, pearl, time)
   }
 
-  paint_forecast(pen, forecast, dive.shell.number_of(dive.shell.valve), boldness)
+  paint_forecast(pen, forecast, boldness)
   paint_pearls(pen, camera, reef, dive, time)
   paint_specks(pen, scenery.specks, colors)
   paint_ring(pen, session.position(), dive.radius(), dive.body.tilt, boldness)
   paint_nautilus(pen, dive, session.position(), dive.radius(), pose)
+  paint_line_numbers(pen, forecast, dive.shell.number_of(dive.shell.valve), boldness, colors.water)
   if not is_behind_menu { paint_marker(pen, camera, reef, dive) }
 }

@@ -20,6 +20,14 @@ pub data Course {
 
 pub fn Course.catches_pearl(self) -> Bool { @catch_at is not none }
 
+// The part that's drawn. What follows a catch is left for the next forecast.
+pub fn Course.shown(self) -> [Vector] {
+  @points[..min((@catch_at else @points.size) + 1, @points.size)]
+}
+
+// Where that part first touches rock.
+pub fn Course.scrape(self) -> Vector? { @shown().get(try @scrape_at) }
+
 // The course that comes of pressing the chamber with this number, so many beats from now.
 pub data Branch { chamber: Int, beats_away: Int, course: Course }
 
