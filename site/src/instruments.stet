@@ -37,7 +37,7 @@ fn paint_dial(canvas: HTMLCanvasElement) {
     // The dial looks at the chambers, which lie a little above the shell's middle.
     radius = size.x * 0.51
     center = size / 2.0 + Vector { x: 0.02, y: 0.14 }.turned(game.session.dive.body.tilt) * radius
-    pose = Pose { ..game.pose(), has_numbers: true }
+    pose = Pose { ..game.pose(), is_on_dial: true }
     paint_nautilus(pen, game.session.dive, center, radius, pose)
     _ = await Window.next_frame()
   }

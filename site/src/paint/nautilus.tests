@@ -11,24 +11,27 @@ import ./digits { digit_at }
 with test_tabs
 
 // A canvas that shows the shell, and the place and size that it should have there.
-data Picture { twin: read Twin, canvas: Text, center: Vector, radius: F64 }
+data Picture { twin: read Twin, canvas: Text, center: Vector, radius: F64, lens: Lens }
 
 fn in_sea(twin: Twin) -> Picture {
   // On a screen of this size, a unit of the sea is one pixel.
   radius = 44.0 + 2.0 * F64(twin.session.dive.pearls_caught())
   center = twin.camera().on_screen(twin.session.position())
-  Picture { twin, canvas: "#sea", center, radius }
+  Picture { twin, canvas: "#sea", center, radius, lens: Lens { strength: 0.0 } }
 }
+
+const dial_pose = Pose { time: 0.0, is_on_dial: true }
 
 fn on_dial(twin: Twin) -> Picture {
   width = twin.tab.bounding_box(css(".dial canvas")).width
   offset = Vector { x: 0.02, y: 0.14 }.turned(twin.session.dive.body.tilt) * (width * 0.51)
   center = Vector { x: width, y: width } / 2.0 + offset
-  Picture { twin, canvas: ".dial canvas", center, radius: width * 0.51 }
+  lens = Lens(twin.session.dive.shell, dial_pose)
+  Picture { twin, canvas: ".dial canvas", center, radius: width * 0.51, lens }
 }
 
 fn Picture.color_at(self, point: Vector) -> TestColor {
-  pixel = @center + point.turned(@twin.session.dive.body.tilt) * @radius
+  pixel = @center + @lens.show(point).turned(@twin.session.dive.body.tilt) * @radius
   @twin.tab.color_at(css(@canvas), pixel.x, pixel.y)
 }
 
@@ -180,15 +183,17 @@ test "on a phone, the ring stands out from the water of every reef" {
   }
 }
 
+fn digit_on_dial(twin: Twin, place: Int) -> Int {
+  (dial, dive) = (on_dial(twin), twin.session.dive)
+  middle = dial.lens.spot(F64(place) + 0.5, 0.55)
+  pixel = dial.center + middle.turned(dive.body.tilt) * dial.radius
+  height = number_height(middle) * dial.radius
+  digit_at(twin.tab, dial.canvas, pixel, height, dive.shell.fills[place] == :full)
+}
+
 // The digit on each of the dial's chambers, from the largest to the smallest.
 fn numbers_on_dial(twin: Twin) -> List<Int> {
-  (dial, dive) = (on_dial(twin), twin.session.dive)
-  List.filled_by(dive.shell.fills.size, place => {
-    middle = spot(F64(place) + 0.5, 0.68)
-    pixel = dial.center + middle.turned(dive.body.tilt) * dial.radius
-    height = (0.03 + 0.21 * (middle - pole).length()) * dial.radius
-    digit_at(twin.tab, dial.canvas, pixel, height, dive.shell.fills[place] == :full)
-  })
+  List.filled_by(twin.session.dive.shell.fills.size, place => digit_on_dial(twin, place))
 }
 
 test "the dial counts down from the largest chamber, and a new one takes the next number" {
@@ -201,4 +206,70 @@ test "the dial counts down from the largest chamber, and a new one takes the nex
   }
 
   twin.look(it => expect numbers_on_dial(it) == [8, 7, 6, 5, 4, 3, 2, 1], pixel_ratio: 2.0)
+}
+
+// The dial's radius at 1280 by 800, in pixels.
+const laptop_radius = 254.0 * 0.51
+
+test "on a laptop's dial, every number is large, fits its chamber and is clear of the valve" {
+  var shell = Shell()
+  for _ in 0..each(0..9) { shell.grow() }
+  lens = Lens(shell, dial_pose)
+  for _ in 0..shell.fills.size * ticks_per_beat {
+    (valve, size) = valve_place(shell, dial_pose, lens)
+    for place in 0..shell.fills.size {
+      middle = lens.spot(F64(place) + 0.5, 0.55)
+      height = number_height(middle)
+      expect height * laptop_radius >= 13.0 and lens.breadth(F64(place) + 0.5) >= 1.9 * height
+
+      // A digit reaches out by about 0.4 of its font's height.
+      expect (valve - middle).length() >= 1.2 * size + 0.4 * height
+    }
+
+    shell.turn_valve()
+  }
+
+  // The lens leaves each chamber smaller than the one outside it.
+  areas = List.filled_by(shell.fills.size, place => {
+    along = F64(place) + 0.5
+    lens.breadth(along) * (lens.spot(along, 0.5) - pole).length()
+  })
+
+  expect areas == areas.sorted().reversed()
+}
+
+// Reads those of the chambers whose digits have shapes.
+fn expect_inner_chambers_read(twin: Twin, numbers: [Int]) {
+  fills = twin.session.dive.shell.fills
+  for number in numbers.filter(it => 1 <= it <= 8) {
+    place = fills.size - number
+    expect digit_on_dial(twin, place) == number
+    expect (number, on_dial(twin).fill_of(chambers[place])) == (number, some(fills[place]))
+  }
+}
+
+test "with 14 chambers, the innermost can be read while the valve is in them or beside them" {
+  set_time_limit(240s)
+  var twin = Twin(), visited = List<Int>()
+  presses = copy twin.session.chart.route.presses
+  while twin.session.dive.shell.fills.size < 15 {
+    (shell, now) = copy (twin.session.dive.shell, twin.session.dive.ticks)
+    number = shell.number_of(shell.valve)
+    is_due = shell.fills.size == 14 and not twin.is_growing() and 6 <= shell.dwell < 12
+    if presses.first_where(tick => now <= tick < now + 7) is some(tick) {
+      twin.press_on([tick])
+      twin.run_frame()
+    } else if is_due and not visited.has(number) {
+      // The valve's neighbors are the next chambers along, and those a whorl away.
+      twin.look(
+        it => expect_inner_chambers_read(it, [number, number - 1, number - 8]),
+        pixel_ratio: 2.0,
+      )
+      visited.push(number)
+    } else {
+      twin.run_frame()
+    }
+  }
+
+  expect [1, 2, 3, 4, 5, 6, 7, 8, 9].all(number => visited.has(number))
 }
