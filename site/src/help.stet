@@ -24,6 +24,13 @@ pub view HelpButton() {
         "the jet. Steer with the large chambers and trim with the small. Each pearl adds a large, "
         "empty chamber, so be ready to rise."
       </p>
+      <p>
+        "Missed a pearl? Press "
+        <kbd>"Z"</kbd>
+        " or the “Back to pearl” button to wind back to the "
+        "last one that you caught before any miss, and again at once to go one further. The dive can "
+        "still earn “Every pearl”, but the other two stars need an unbroken dive from the start."
+      </p>
       <Legend/>
       <shortcuts.Sheet commands={keys.commands} class="keys"/>
       <footer><button class="primary" on.click={@is_open = false}>"Got it"</button></footer>
@@ -38,6 +45,7 @@ view Legend() {
     <li><span class="line later"></span>"A press when the valve reaches that number"</li>
     <li><span class="line catching"></span>"A course that catches the pearl"</li>
     <li><Icon name={icons.x} class="cross"/>"Where you'd scrape the rock"</li>
+    <li><span class="wake"></span>"The wake that you wound back, with a dot at each press"</li>
     <li><span class="ring"></span>"The ring round the shell is what meets pearls and rock"</li>
     <li>
       <Icon name={icons.chevrons_right} class="marker"/>"The depth of a pearl that's out of sight"

@@ -1,4 +1,4 @@
-import test_tabs { open_tab }
+import test_tabs { css, open_tab }
 import ./playing { counts, dive_into }
 
 with test_tabs
@@ -20,4 +20,13 @@ test "closing the help during a pause goes back to the pause" {
   expect tab.is_visible("Resume") and not tab.is_visible("Got it")
   tab.press("escape")
   expect not tab.is_visible("Resume") and counts(tab) == ["0 par 7", "0"]
+}
+
+test "the help explains winding back, what it costs, its wake and its key" {
+  tab = open_tab("/")
+  tab.click("How it works")
+  expect tab.has_text(css(".help"), "to wind back to the last one that you caught")
+  expect tab.has_text(css(".help"), "the other two stars need an unbroken dive")
+  expect tab.is_visible("The wake that you wound back, with a dot at each press")
+  expect tab.has_text(css(".keys"), "Wind back")
 }
