@@ -1,6 +1,6 @@
 .help-button { border: 1px solid var(--edge); background: var(--glass); color: var(--cream); text-shadow: none }
 
-.help { width: min(35rem, 100vw - 20px); max-width: none; text-shadow: none }
+.help { width: min(46rem, 100vw - 20px); max-width: none; text-shadow: none }
 h2 { outline: none }
 p { color: var(--cream); font-size: 0.95rem; line-height: 1.5 }
 

@@ -30,3 +30,10 @@ test "the help explains winding back, what it costs, its wake and its key" {
   expect tab.is_visible("The wake that you wound back, with a dot at each press")
   expect tab.has_text(css(".keys"), "Wind back")
 }
+
+test "on a laptop, the help fits without scrolling" {
+  tab = open_tab("/")
+  tab.click("How it works")
+  (help, button) = (tab.bounding_box(css(".help")), tab.bounding_box("Got it"))
+  expect button.y + button.height < help.y + help.height
+}
