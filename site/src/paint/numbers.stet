@@ -36,7 +36,10 @@ pub fn paint_line_numbers(pen: Pen, forecast: Forecast, chamber: Int, boldness: 
     is_on_its_line(number, forecast, chamber) and (number.is_gold or color != gold)
   }
 
-  for number in place_numbers(forecast, chamber, boldness) {
+  numbers = place_numbers(forecast, chamber, boldness)
+  for i, number in numbers {
+    invariant every done in 0..i { label(text: "{numbers[done].chamber}") called }
+
     if number.is_gold {
       paint_number(pen, number, gold)
     } else if number.beats_away == 0 {
@@ -58,6 +61,28 @@ fn paint_number(pen: Pen, number: Number, color: Str) {
   label(pen, "{number.chamber}", number.place.center, number.place.radius * 1.25, "#10202c")
 }
 
+// No number is astray, and each press that's needed for the pearl has one.
+spec fn is_numbering(numbers: [Number], forecast: Forecast, chamber: Int) -> Bool {
+  (every number in numbers { is_on_its_line(number, forecast, chamber) })
+    and (not forecast.is_time_to_press() or has_chamber(numbers, chamber))
+    and (forecast.unpressed.catches_pearl() or every branch in forecast.later {
+      if branch.course.catches_pearl() { has_chamber(numbers, branch.chamber) }
+    })
+}
+
+spec fn has_chamber(numbers: [Number], chamber: Int) -> Bool {
+  any number in numbers { number.chamber == chamber }
+}
+
+// Two numbers can only overlap if both are gold.
+spec fn only_gold_can_crowd(numbers: [Number]) -> Bool {
+  every i, number in numbers {
+    every j in 0..i {
+      number.place.is_clear_of(numbers[j].place) or (number.is_gold and numbers[j].is_gold)
+    }
+  }
+}
+
 // It's on the line for a press of its chamber, and is gold only if that line catches the pearl.
 spec fn is_on_its_line(number: Number, forecast: Forecast, chamber: Int) -> Bool {
   (number.chamber == chamber and is_on(number, forecast.pressed)) or any branch in forecast.later {
@@ -72,6 +97,8 @@ spec fn is_on(number: Number, course: Course) -> Bool {
 
 // Gold numbers are never left out, so where their lines are too short for them they all shrink.
 pub fn place_numbers(forecast: Forecast, chamber: Int, boldness: F64) -> List<Number> {
+  claim is_numbering(result, forecast, chamber) and only_gold_can_crowd(result)
+
   for share in [1.0, 0.8, 0.65] {
     numbers = place_at_size(forecast, chamber, boldness * share)
     if are_apart(numbers) { return numbers }
@@ -90,11 +117,23 @@ fn are_apart(numbers: [Number]) -> Bool {
 
 // The numbers that matter most choose first.
 fn place_at_size(forecast: Forecast, chamber: Int, boldness: F64) -> List<Number> {
+  claim is_numbering(result, forecast, chamber) and only_gold_can_crowd(result)
+
   is_on_course = forecast.unpressed.catches_pearl()
   var numbers = List<Number>()
 
   // A later line is a shorter one, and has fewer places to choose from.
-  for branch in reverse forecast.later {
+  for at, branch in reverse forecast.later {
+    invariant every number in numbers {
+      number.is_gold and is_on_its_line(number, forecast, chamber)
+    }
+
+    invariant is_on_course or every done in at + 1..forecast.later.size {
+      if forecast.later[done].course.catches_pearl() {
+        has_chamber(numbers, forecast.later[done].chamber)
+      }
+    }
+
     if is_on_course or not branch.course.catches_pearl() { continue }
     place = room_for_gold(branch.course, 10.5 * boldness, numbers)
     numbers.push(Number {
@@ -116,6 +155,8 @@ fn place_at_size(forecast: Forecast, chamber: Int, boldness: F64) -> List<Number
     it => it.map(center => Disc { center, radius: cross_radius })
   )
   for branch in forecast.later {
+    invariant is_numbering(numbers, forecast, chamber) and only_gold_can_crowd(numbers)
+
     if branch.course.catches_pearl() and not is_on_course { continue }
     place = room_for_plain(branch.course, 10.5 * boldness, numbers, crosses) else continue
     numbers.push(Number {
@@ -130,6 +171,8 @@ fn place_at_size(forecast: Forecast, chamber: Int, boldness: F64) -> List<Number
 }
 
 fn room_for_gold(course: Course, radius: F64, numbers: [Number]) -> Disc {
+  claim any point in course.points { identical(result.center, point) }
+
   points = course.shown()
   nearest_room(points, 0, radius, numbers, [])
     else Disc { center: points[min(label_point, points.size - 1)], radius }
@@ -137,6 +180,11 @@ fn room_for_gold(course: Course, radius: F64, numbers: [Number]) -> Disc {
 
 // Short lines all end near the pearl or the finish, so only a gold one is numbered.
 fn room_for_plain(course: Course, radius: F64, numbers: [Number], crosses: [Disc]) -> Disc? {
+  claim if result is some(place) {
+    (any point in course.points { identical(place.center, point) })
+      and every other in numbers { place.is_clear_of(other.place) }
+  }
+
   if course.shown().size <= label_point { return none }
   nearest_room(course.shown(), earliest_point, radius, numbers, crosses)
 }
@@ -149,6 +197,11 @@ fn nearest_room(
   numbers: [Number],
   crosses: [Disc],
 ) -> Disc? {
+  claim if result is some(place) {
+    (any point in points { identical(place.center, point) })
+      and every other in numbers { place.is_clear_of(other.place) }
+  }
+
   for step in 0..points.size + label_point {
     for index in [label_point + step, label_point - step] {
       if not first <= index < points.size { continue }
