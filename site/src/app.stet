@@ -22,6 +22,9 @@ claim never uses Session.press except [game.press]
 // Only the player's own keys and pointer make one.
 claim never uses game.press except [keys.space_down, keys.pointer_down, keys.click]
 
+// A dive is wound back only by the function that also stands it still.
+claim never uses Session.wind_back except [game.wind_back]
+
 // With the sound off, no tone is started.
 claim before sound.play(_, _) { settings.has_sound }
 claim never uses Speaker except [sound.play]

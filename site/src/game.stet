@@ -78,6 +78,9 @@ fn begin(chart: Frozen<Chart>, helm: Helm) {
 
 // Takes a player's dive back to its last pearl, or starts it over if there's none to go back to.
 pub fn wind_back() {
+  claim never uses Session.press
+  claim Session.wind_back.calls.size <= 1
+
   if @session.helm == :pilot { return }
 
   if @session.wind_back() {
@@ -139,6 +142,7 @@ task run_clock {
 
 fn run_frame(seconds: F64) {
   claim never uses Session.press
+  claim never uses Session.wind_back
 
   match @phase {
     :menu => show_off(seconds)

@@ -162,6 +162,19 @@ pub spec fn played(dive: Dive, reef: Reef, presses: [Int], ticks: Int) -> Dive? 
   advanced(if presses.has(before.ticks) { try pressed(before) } else { before }, reef)
 }
 
+// A dive from the start, after so many ticks and all these presses, which are listed by their ticks
+// and in order. Unlike the pilot, a player can press more than once on a tick.
+pub spec fn replayed(reef: Reef, presses: [Int], ticks: Int) -> Dive? {
+  decreases presses.size + max(ticks, 0)
+
+  if presses.last() is some(latest) and latest >= ticks {
+    if latest > ticks { return none }
+    return pressed(try replayed(reef, presses[..presses.size - 1], ticks))
+  }
+
+  if ticks <= 0 { Dive() } else { advanced(try replayed(reef, presses, ticks - 1), reef) }
+}
+
 // Only claims call these two. To a proof, they give none if a count overflows.
 pub fn pressed(dive: Dive) -> Dive? {
   var after = copy dive

@@ -1,7 +1,7 @@
 // A dive as it's played in real time, by a person or by the pilot.
 import ./body { ticks_per_pulse, ticks_per_second }
 import ./chart { Chart }
-import ./dive { Dive, played, pressed, start }
+import ./dive { Dive, Fate, played, pressed, replayed, start }
 import ./logbook { Score }
 import ./shell { Fill, ticks_per_beat }
 import ./vector { Vector }
@@ -40,6 +40,35 @@ pub type Session {
   claim if @helm == :pilot {
     identical(some(@dive), played(Dive(), @chart.reef(), @chart.route.presses, @dive.ticks))
   }
+  // However often it's wound back, a player's dive is the one that its kept presses make.
+  claim if @helm == :player {
+    @dive.presses == @press_ticks.size
+      and identical(some(@dive), replayed(@chart.reef(), @press_ticks, @dive.ticks))
+  }
+  // Each bookmark is that same dive at an earlier time, with one more pearl than the last.
+  claim every i, mark in @bookmarks {
+    0 <= mark.presses <= @press_ticks.size
+      and identical(some(mark), replayed(@chart.reef(), @press_ticks[..mark.presses], mark.ticks))
+      and mark.ticks <= @dive.ticks
+      and mark.fates.size == i + 1
+      and not mark.has_missed()
+  }
+  claim every i, later in @bookmarks {
+    every j in 0..i {
+      @bookmarks[j].ticks <= later.ticks and @bookmarks[j].presses <= later.presses
+    }
+  }
+  // Until a miss, each of a player's catches has one. The pilot has none.
+  claim if @helm == :pilot {
+    @bookmarks.is_empty()
+  } else {
+    @dive.has_missed() or @bookmarks.size == @dive.fates.size
+  }
+  // Time is never taken back without being counted, and the count never falls.
+  claim @times_wound_back >= 0
+  claim every pub method {
+    @times_wound_back == old @times_wound_back + if @dive.ticks < old @dive.ticks { 1 } else { 0 }
+  }
   // Only a press floods or drains a player's chamber, and only winding back takes one back.
   claim every pub method except [press, wind_back] {
     if @helm == :player { is_left_alone(old @dive, @dive) }
@@ -48,6 +77,7 @@ pub type Session {
 
 pub fn Session.new(chart: Frozen<Chart>, helm: Helm) -> Session {
   claim identical(result.chart, chart) and result.helm == helm and identical(result.dive, Dive())
+  claim result.times_wound_back == 0 and result.wake is none
 
   Session { chart, helm }
 }
@@ -82,6 +112,8 @@ pub fn Session.press(edit self) -> Event? {
       == (result is not none and place == old @dive.shell.valve)
   }
 
+  claim if result is not none { @press_ticks == old @press_ticks + [@dive.ticks] }
+
   if @helm == :pilot or @is_over() { return none }
   @press_ticks.push(@dive.ticks)
   work_valve(edit @dive)
@@ -102,6 +134,22 @@ pub fn Session.is_just_wound_back(self) -> Bool { @wake?.tick == @dive.ticks }
 
 // Returns false, and does nothing, if there's no bookmark to go back to.
 pub fn Session.wind_back(edit self) -> Bool {
+  spec now = old @dive.ticks
+  claim result == any mark in old @bookmarks { now - mark.ticks >= 60 }
+  claim if not result { identical(self, old self) }
+
+  // It goes to the latest bookmark that's a second behind, and forgets the later ones.
+  claim if result {
+    old @way_back() == @dive.fates.size
+      and identical(some(@dive), (old @bookmarks).get(@dive.fates.size - 1))
+      and identical(@bookmarks[..], (old @bookmarks)[..@dive.fates.size])
+      and now - @dive.ticks >= 60
+      and every i, mark in old @bookmarks { i < @dive.fates.size or now - mark.ticks < 60 }
+  }
+
+  // The presses that are kept are the ones that had been made by then.
+  claim @press_ticks[..] == (old @press_ticks)[..@press_ticks.size]
+
   pearl = @way_back() else return false
   @wake = @wake_since(@bookmarks[pearl - 1])
   @bookmarks.truncate(pearl)
@@ -134,6 +182,8 @@ pub fn Session.run(edit self, seconds: F64) -> List<Event> {
     played(old @dive, old @chart.reef(), presses, @dive.ticks - old @dive.ticks),
   )
 
+  claim @press_ticks == old @press_ticks
+
   // It keeps time to within a tick. So a short frame is well under a beat, and the valve is seen in
   // every chamber.
   claim @is_over() or (F64(@dive.ticks - old @dive.ticks) - seconds * 60.0).abs() <= 1.001
@@ -143,6 +193,7 @@ pub fn Session.run(edit self, seconds: F64) -> List<Event> {
   (whole, spare) = ticks_due(@spare, seconds)
   for done in 0..whole {
     invariant identical(@chart, old @chart) and @helm == old @helm
+    invariant @times_wound_back == old @times_wound_back and @press_ticks == old @press_ticks
     invariant @dive.ticks == old @dive.ticks + done
     invariant identical(some(@dive), played(old @dive, old @chart.reef(), presses, done))
     invariant if @helm == :player { is_left_alone(old @dive, @dive) }
@@ -180,6 +231,15 @@ fn Session.tick(edit self, edit events: List<Event>) {
   claim @dive.ticks == old @dive.ticks + 1
   claim identical(self, Session { ..old self, dive: @dive, track: @track, bookmarks: @bookmarks })
   claim if @helm == :player { is_left_alone(old @dive, @dive) }
+
+  // A bookmark is made on the very tick of its catch.
+  claim if @helm == :player
+      and @dive.fates == old @dive.fates + [Fate.caught]
+      and not (old @dive).has_missed() {
+    identical(@bookmarks, old @bookmarks + [@dive])
+  } else {
+    identical(@bookmarks, old @bookmarks)
+  }
 
   if @helm == :pilot and @chart.route.presses.has(@dive.ticks) {
     events.push(work_valve(edit @dive))
