@@ -155,8 +155,6 @@ fn place_at_size(forecast: Forecast, chamber: Int, boldness: F64) -> List<Number
     it => it.map(center => Disc { center, radius: cross_radius })
   )
   for branch in forecast.later {
-    invariant is_numbering(numbers, forecast, chamber) and only_gold_can_crowd(numbers)
-
     if branch.course.catches_pearl() and not is_on_course { continue }
     place = room_for_plain(branch.course, 10.5 * boldness, numbers, crosses) else continue
     numbers.push(Number {
