@@ -25,6 +25,13 @@ It's written in Stet, whose pages are experimental. It has been tried only in Ch
   no button for it, and Z still goes back to the last pearl.
 - **Each step back counts as winding back once,** so Z twice in a row is "Wound back 2 times".
   Winding back to the start is starting over, and costs nothing.
+- **The button over the sea is under the title,** or beside the dial on an upright screen. It's gone
+  while the pause or the results are open. A click on it leaves the focus where it was, so Enter
+  still presses the valve.
+- **The dial magnifies the shell's middle,** more with each pearl, so that the smallest chambers can
+  be read. They keep their directions and their order of size. The shell in the sea is to scale.
+- **Gold numbers are never left out.** If their lines are too short to hold them apart, as just
+  before a very near miss, all the numbers shrink. Numbers are painted over the shell too.
 - **Pearls and rock meet a circle, which is shown as a brass ring** round the shell in the sea. It
   grows with the shell, and the dial has none. It lies behind the shell, so it hides no chamber, and
   the animal covers it at the stern. Rock is painted with its corners rounded, so at a sharp peak a
@@ -114,7 +121,7 @@ are how strong each force is, when the jet pulses, and that the shell never swim
 
 **Proved.** The shell always has seven chambers and one more for each pearl caught. The next pearl
 is caught just when it touches the circle of the shell's radius. It stays the next until then, or
-until the whole shell is past the whole pearl, and what became of it never changes.
+until the whole shell is past the whole pearl, and only winding back changes what became of it.
 
 **Only tested.** That pearls are far enough apart for none to be touched out of turn, and that the
 radius is 44 and grows by 2 with each pearl.
@@ -134,6 +141,19 @@ is made of a player's own presses and ticks, and the pilot that you watch repeat
 **Only tested.** That the search finds a reef. The tests try the named reefs and some random ones,
 and slow/every_reef.stet, which is run by hand, has found all 99,999 uncharted ones.
 
+### A dive that's wound back is the one that its kept presses make
+
+**Proved.** At every moment, a player's dive is just what the presses that were kept would have made
+from the start, even with several on one tick. Each catch before the first miss is bookmarked on its
+own tick, and nothing else is. Winding back goes to the latest bookmark that's at least 60 ticks
+behind, whenever there is one, and forgets the later ones. It keeps the presses that had been made
+by then, and makes none. The pilot can't be wound back, and the page's clock never winds back.
+
+**Only tested.** That the page starts over when there's no bookmark, moves the view, and stands
+still. The wake, and the route on the results' chart. What Z and the button do on each screen, and
+the button's words. A slow model swims the kept presses again after random runs of presses and
+winding back, and compares the whole route.
+
 ### Gold leads to the pearl
 
 **Proved.** Each point of a forecast is where the dive will be, with no press, with a press now, or
@@ -150,12 +170,15 @@ The advice's words, and that following it clears the guided reefs.
 
 **Proved.** Each tick leaves the shell within the room that was found between the roof and the
 floor, if there's any, and a dive with no scrapes has never been stopped by rock. A score's figures
-are the dive's own. No star is earned without every pearl and what its own title asks, and a dive as
-good as the pilot's earns all three. Recording a dive never takes a star or a best score away.
+are the dive's own. Each time that a dive's time is taken back is counted, and the count never
+falls. No star is earned without every pearl and what its own title asks, and the second and third
+need a count of none. Every pearl always earns the first, and an unbroken dive as good as the
+pilot's earns all three. Recording a dive never takes a star or a best score away.
 
 **Only tested.** Finding that room, which looks at five points on each side of the shell, so that
 its rim can dip a few units into a sharp peak. That a long slide is one scrape. That the page
-records the player's dives and not the pilot's, and that the browser keeps them.
+records the player's dives each time that they finish, and not the pilot's, and that the browser
+keeps them.
 
 ### What the page shows
 
@@ -164,15 +187,18 @@ circle is traced round its middle, with the radius that pearls and rock meet. Un
 told that it's behind the menu, it paints the marker just when the next pearl's middle is past the
 camera's right edge, at that edge and at that pearl's depth. When a shell is numbered, each chamber
 gets one number, counting from 1 at the smallest. A line's number is on that line, and is that of
-the chamber to press for it.
+the chamber to press for it. The forecast's lines are painted before their numbers, and the places
+that are found for two numbers can't overlap unless both are gold.
 
-**Only tested.** That the circle is then painted as a ring that can be seen, where the shell is.
-That the marker can be seen, that the camera's edge is the screen's, and that the menu has no
-marker. That the dial is numbered, that the order under it and the advice count the same way, and
-that a number comes out as the right digits. Page tests read back the figures, sample pixels of the
-dial, the sea and the chart, and read the digits 1 to 8 by their shapes. One plays a dive through
-all nine sizes of shell, and reads its rim, its ring, its chambers, the valve's chamber and the lift
-gauge at each.
+**Only tested.** That gold numbers keep apart too, that the red line finds room for its number, and
+that no line shows through one. That at 1280 by 800 each of the dial's numbers is at least 13 pixels
+and clear of the valve. That the controls fit, on eleven screens from 320 by 568 up. That the circle
+is then painted as a ring that can be seen, where the shell is. That the marker can be seen, that
+the camera's edge is the screen's, and that the menu has no marker. That the dial is numbered, that
+the order under it and the advice count the same way, and that a number comes out as the right
+digits. Page tests read back the figures, sample pixels of the dial, the sea and the chart, and read
+the digits 1 to 8 by their shapes. One plays a dive through all nine sizes of shell, and reads its
+rim, its ring, its chambers, the valve's chamber and the lift gauge at each.
 
 ### With the sound off, the page is silent
 
@@ -195,4 +221,5 @@ A tone that's ringing as the sound is turned off is left to die away, which take
 The page uses Stet's look, dialogs, shortcuts and icons. Space is handled outside the shortcuts,
 since it has to work whichever button has the focus, and must ignore repeats. Toasts were left out
 because the advice changes several times a second and belongs in one place, and tooltips because
-a pointer over the sea is there to press.
+a pointer over the sea is there to press. extra/undo was left out because it steps back one change
+at a time and keeps a redo, where a bookmark is chosen by its age and the later ones are forgotten.
