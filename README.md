@@ -28,6 +28,16 @@ It's written in Stet, whose pages are experimental. It has been tried only in Ch
 - **The button over the sea is under the title,** or beside the dial on an upright screen. It's gone
   while the pause or the results are open. A click on it leaves the focus where it was, so Enter
   still presses the valve.
+- **Hurrying never runs more than half a beat in a frame,** so the valve is still seen in every
+  chamber. Below 20 frames a second, that makes it less than four times the pace.
+- **F, the mouse and each finger are separate holds,** and the dive hurries until the last is let
+  go. Sliding off the button ends a hold, and sliding back on doesn't begin one.
+- **No hold begins with Ctrl, Alt or Command held, and pressing one of them ends a hold of F.** So
+  does opening the browser's context menu. In those cases a browser may never say that F came up.
+  Shift and Caps Lock make no difference.
+- **Hurry is at the bottom right,** or beside the dial on an upright screen, and is gone while the
+  pause or the results are open. It isn't lit during "Get ready", even if it's held. It never takes
+  the focus, since the keyboard has F.
 - **The dial magnifies the shell's middle,** more with each pearl, so that the smallest chambers can
   be read. They keep their directions and their order of size. The shell in the sea is to scale.
 - **Gold numbers are never left out.** If their lines are too short to hold them apart, as just
@@ -44,8 +54,9 @@ It's written in Stet, whose pages are experimental. It has been tried only in Ch
 
 ## Playing
 
-Choose a reef, and press Space, click or tap to work the valve. During a dive, Escape pauses, Z
-winds back, R starts over and M turns the sound off. The pause screen also has a slower pace.
+Choose a reef, and press Space, click or tap to work the valve. During a dive, holding F hurries,
+Escape pauses, Z winds back, R starts over and M turns the sound off. The pause screen also has a
+slower pace.
 
 The dotted line is where you're going, and the red line is where a press would send you now. The
 thin, numbered lines are for the chambers that the valve reaches next. Gold leads to the pearl.
@@ -62,6 +73,20 @@ room, and a thin white line that has none goes without.
 - A dive stands still for about a second before it starts, and half as long before it resumes. It
   takes no presses then. It also stands still for a second at the finish, before the results show.
 - The dial's numbers and water can be read in every chamber, wherever the valve is.
+
+### Hurrying
+
+While you hold F, or the Hurry button with a finger or the main mouse button, a dive runs at four
+times the normal pace, which is 240 ticks a second. The button is lit meanwhile.
+
+- That's so in your dive and the pilot's, with Slow clockwork on, and where Glass Lagoon would slow
+  down. When you let go, the pace is at once what it would have been.
+- Presses work as usual, and holding is never one. Hurrying costs no star.
+- "Get ready" and the second before the results take as long as ever. A hold that begins during
+  "Get ready" takes effect once the dive moves.
+- Pausing, leaving the window, winding back, starting over and reaching the finish each end a hold,
+  and it takes a fresh one to hurry again.
+- F does nothing in the menu, the help, the pause or the results.
 
 ### Winding back
 
