@@ -31,7 +31,13 @@ claim never uses Speaker except [sound.play]
 claim never uses sound.synthesize except [WebAudio.start]
 
 view Page() {
-  <main class="dark" on.keydown={keys.key_down(event)} on.keyup={keys.key_up(event)}>
+  // A context menu takes the keyboard, so F could come up unheard.
+  <main
+    class="dark"
+    on.keydown={keys.key_down(event)}
+    on.keyup={keys.key_up(event)}
+    on.contextmenu={game.let_go(:key)}
+  >
     <canvas
       id="sea"
       role="img"

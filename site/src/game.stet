@@ -5,7 +5,7 @@ import ./rules/advice { Advice, advise }
 import ./rules/chart { Chart }
 import ./rules/forecast { Forecast }
 import ./rules/logbook { Logbook }
-import ./rules/session { Event, Helm, Session }
+import ./rules/session { Event, Helm, Session, short_frame }
 import ./rules/waters { Waters, uncharted_reefs }
 import ./scenery { Scenery }
 import ./settings
@@ -23,6 +23,7 @@ const stopping_seconds = 1.0
 // In the first reef, time slows to this pace while the advice is to press.
 const coached_pace = 0.3
 const slow_pace = 0.6
+const hurried_pace = 4.0
 
 // The pilot swims behind the menu.
 pub type Phase =
@@ -33,11 +34,17 @@ pub type Phase =
   | stopping(seconds_left: F64)
   | finished
 
+// Something that the player is holding down, to hurry.
+pub type Hold = key
+
 pub live logbook = storage.slot("nautilus-logbook", Logbook {})
 
 pub var phase = Phase.menu
 pub var session = Session(usual_chart(:lagoon), :pilot)
 pub var scenery = Scenery(@session)
+var holds = Set<Hold>()
+
+pub live is_hurrying = @phase == :swimming and not @holds.is_empty()
 
 pub live forecast = Forecast(@session.dive, @session.chart.reef(), @session.chart.waters.sight)
 
@@ -73,7 +80,7 @@ pub fn start_over(helm: Helm) { begin(@session.chart, helm) }
 fn begin(chart: Frozen<Chart>, helm: Helm) {
   sound.wake()
   load(chart, helm)
-  @phase = :winding(winding_seconds)
+  interrupt(:winding(winding_seconds))
 }
 
 // Takes a player's dive back to its last pearl, or starts it over if there's none to go back to.
@@ -85,7 +92,7 @@ pub fn wind_back() {
 
   if @session.wind_back() {
     @scenery = Scenery(@session)
-    @phase = :winding(winding_seconds)
+    interrupt(:winding(winding_seconds))
   } else {
     start_over(:player)
   }
@@ -93,7 +100,7 @@ pub fn wind_back() {
 
 pub fn show_menu() {
   load(@session.chart, :pilot)
-  @phase = :menu
+  interrupt(:menu)
 }
 
 fn load(chart: Frozen<Chart>, helm: Helm) {
@@ -101,13 +108,25 @@ fn load(chart: Frozen<Chart>, helm: Helm) {
   @scenery = Scenery(@session)
 }
 
+// Whatever stops a dive also ends its holds, so it takes a fresh one to hurry again.
+fn interrupt(next: Phase) {
+  @phase = next
+  @holds.clear()
+}
+
 pub fn pause() {
-  if @phase is :swimming | :winding(_) { @phase = :paused }
+  if @phase is :swimming | :winding(_) { interrupt(:paused) }
 }
 
 pub fn resume() {
   if @phase == :paused { @phase = :winding(winding_seconds / 2.0) }
 }
+
+pub fn hurry(hold: Hold) {
+  if @phase is :swimming | :winding(_) { @holds.add(hold) }
+}
+
+pub fn let_go(hold: Hold) { @holds.swap_remove(hold) }
 
 // Returns false if the dive takes no presses just now.
 pub fn press() -> Bool {
@@ -151,7 +170,8 @@ fn run_frame(seconds: F64) {
       @phase = if left > seconds { :winding(left - seconds) } else { :swimming }
     }
     :swimming => {
-      swim(seconds * pace())
+      // On a very slow screen, seeing the valve in every chamber comes before hurrying.
+      swim(min(seconds * pace(), short_frame))
       if @session.is_over() { finish() }
     }
     :paused => {}
@@ -164,6 +184,8 @@ fn run_frame(seconds: F64) {
 }
 
 fn pace() -> F64 {
+  if @is_hurrying { return hurried_pace }
+
   is_coached = @session.chart.waters == :lagoon and @advice is some(:press_now | :close_in)
   if is_coached { coached_pace } else if settings.is_slow { slow_pace } else { 1.0 }
 }
@@ -182,7 +204,7 @@ fn show_off(seconds: F64) {
 }
 
 fn finish() {
-  @phase = :stopping(stopping_seconds)
+  interrupt(:stopping(stopping_seconds))
   if @session.helm == :pilot { return }
 
   (waters, score) = (@session.chart.waters, @session.score())

@@ -31,6 +31,13 @@ test "the help explains winding back, what it costs, its wake and its key" {
   expect tab.has_text(css(".keys"), "Wind back")
 }
 
+test "the help explains hurrying, and lists its key once" {
+  tab = open_tab("/")
+  tab.click("How it works")
+  expect tab.has_text(css(".help"), "Hold F to go four times as fast")
+  expect tab.texts(css(".keys dt")).filter(it => it.contains("Hurry")) == ["Hurry, while it's held"]
+}
+
 test "on a laptop, the help fits without scrolling" {
   tab = open_tab("/")
   tab.click("How it works")

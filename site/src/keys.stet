@@ -3,14 +3,18 @@ import widgets/shortcuts { Command }
 import ./game
 import ./settings
 
-pub type Shortcut = pause | wind_back | start_over | toggle_sound
+pub type Shortcut = hurry | pause | wind_back | start_over | toggle_sound
 
 pub const commands: List<Command<Shortcut>> = [
+  Command { id: Shortcut.hurry, label: "Hurry, while it's held", keys: "f" },
   Command { id: Shortcut.pause, label: "Pause", keys: "escape" },
   Command { id: Shortcut.wind_back, label: "Wind back", keys: "z" },
   Command { id: Shortcut.start_over, label: "Start over", keys: "r" },
   Command { id: Shortcut.toggle_sound, label: "Sound on or off", keys: "m" },
 ]
+
+// Shift makes no difference to F, though the help needn't list that.
+const heard = commands + [Command { id: Shortcut.hurry, label: "Hurry", keys: "shift+f" }]
 
 // Fingers that land within this many milliseconds are one tap.
 const tap_ms = 100.0
@@ -19,6 +23,9 @@ var listener = shortcuts.Listener()
 
 // When the last finger that made a press landed, on the events' own clock.
 var tapped_at: F64? = none
+
+// Where F is on this keyboard. By the time that it comes up, it may stand for another character.
+var hurry_code = ""
 
 // The sea and the instruments press the valve as a finger or the main button goes down.
 pub fn pointer_down(event: PointerEvent) {
@@ -44,8 +51,10 @@ pub fn click(event: PointerEvent) {
   if event.click_count == 0 { _ = game.press() }
 }
 
-// Some browsers click the focused button when Space comes up, whatever became of its keydown.
 pub fn key_up(event: KeyEvent) {
+  if event.code == @hurry_code { game.let_go(:key) }
+
+  // Some browsers click the focused button when Space comes up, whatever became of its keydown.
   if event.key == " " and game.phase is :winding(_) | :swimming | :stopping(_) {
     event.prevent_default()
   }
@@ -70,8 +79,16 @@ pub fn space_down(event: KeyEvent) {
   if not event.repeat { _ = game.press() }
 }
 
+fn hurry_key_down(event: KeyEvent) {
+  @hurry_code = event.code
+  game.hurry(:key)
+}
+
 pub fn key_down(event: KeyEvent) {
   if game.phase == :menu { return }
+
+  // F does nothing with these held, and with Command a Mac wouldn't say when it came up.
+  if event.ctrl or event.alt or event.meta { game.let_go(:key) }
 
   if event.key == " " {
     space_down(event)
@@ -88,7 +105,8 @@ pub fn key_down(event: KeyEvent) {
 }
 
 fn run_shortcut(event: KeyEvent) {
-  match @listener.press(event, commands) {
+  match @listener.press(event, heard) {
+    some(:hurry) => hurry_key_down(event)
     some(:pause) => game.pause()
     some(:wind_back) => game.wind_back()
     some(:start_over) => game.start_over(:player)

@@ -50,6 +50,19 @@ pub fn Twin.swim_to(edit self, tick: Int) {
   @wait_for_page()
 }
 
+// Holds F for this much real time. A frame has to be within 50 ms to be hurried in full.
+pub fn Twin.hurry_for(edit self, time: Duration) {
+  @wait_for_page()
+  @tab.set_frame_rate(60)
+  @tab.key_down("f")
+  wait(time)
+  @tab.key_up("f")
+  @tab.set_frame_rate(10)
+  for _ in 0..4 { @run_frame(time) }
+  @lead = 0ms
+  @wait_for_page()
+}
+
 pub fn Twin.press_on(edit self, ticks: [Int]) {
   for tick in ticks {
     @swim_to(tick)

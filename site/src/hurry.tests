@@ -1,0 +1,254 @@
+// Hurrying, as a player does it. Unless a test says otherwise, it has 60 frames a second.
+import test_tabs { BrowserTab, css, open_tab, wait }
+import ./playing { counts, dialogs, dive_into, order }
+import ./rules/chart { Chart }
+import ./rules/session { Session }
+import ./rules/waters { Waters }
+import ./twin { Twin }
+import ./winding { pilots_presses }
+
+with test_tabs
+
+// Opens a reef, whose dive is then at "Get ready".
+fn get_ready(waters: Waters = :arches, screen: (Int, Int) = (320, 200)) -> BrowserTab {
+  tab = open_tab("/")
+  tab.click("Dive into {waters.title}")
+  tab.resize(screen.0, screen.1)
+  tab
+}
+
+// Waits for the frame on which "Get ready" goes, and expects it to have lasted as long as ever.
+fn wait_until_moving(tab: BrowserTab, stillness: Duration = 1200ms) {
+  wait(stillness - 40ms)
+  expect tab.screen().contains("Get ready")
+  for _ in 0..8 {
+    wait(10ms)
+    if not tab.screen().contains("Get ready") { return }
+  }
+
+  panic("the dive didn't start")
+}
+
+fn under_way(screen: (Int, Int) = (320, 200)) -> BrowserTab {
+  tab = get_ready(screen: screen)
+  wait_until_moving(tab)
+  tab
+}
+
+// The number of the chamber that the valve is in.
+fn chamber(tab: BrowserTab) -> Int { order(tab)[6..].to_int() else panic("there's no order") }
+
+// Watches the valve for half a second, which is 30 ticks or 120. It spends 28 in each chamber.
+fn is_hurrying(tab: BrowserTab) -> Bool {
+  before = chamber(tab)
+  wait(500ms)
+  passed = (before - chamber(tab)).floor_mod(7 + tab.count(css(".hud .pearl.caught")))
+  expect passed is 1 | 2 | 4 | 5
+  passed >= 4
+}
+
+// Expects a dive with no presses to be within eight ticks of this one, by timing the valve's next
+// move. `pace` is how many ticks it now swims in a second.
+fn expect_tick(tab: BrowserTab, tick: Int, pace: Int = 60, waters: Waters = :arches) {
+  move = (tick + 8).ceil_div(28) * 28
+  var model = Session(Frozen.of(Chart.survey(waters, waters.seed)), :player), now = tick
+  for later in [move - 8, move + 8] {
+    wait(1s * (later - now) / pace)
+    now = later
+    while model.dive.ticks < later { _ = model.run(1.0 / 60.0) }
+    expect chamber(tab) == model.dive.shell.fills.size - model.dive.shell.valve
+  }
+}
+
+test "F held from Get ready swims 240 ticks in the first second, and 60 in one after it's let go" {
+  set_time_limit(120s)
+  tab = get_ready()
+  tab.key_down("f")
+  wait_until_moving(tab)
+  wait(1s)
+  expect order(tab) == "Flood 6"
+  tab.key_up("f")
+  if each(false, true) {
+    expect_tick(tab, 240)
+  } else {
+    wait(1s)
+    expect order(tab) == "Drain 4" and counts(tab) == ["0 par 10", "0"]
+    expect_tick(tab, 300)
+  }
+}
+
+test "the pilot's presses earn three stars with part of each gap hurried" {
+  set_time_limit(300s)
+  var twin = Twin(:arches)
+  for tick in pilots_presses {
+    twin.hurry_for(400ms)
+    twin.press_on([tick])
+  }
+
+  twin.hurry_for(400ms)
+  twin.swim_to(9000)
+  expect twin.session.dive.ticks == 3740
+  wait(800ms)
+  expect dialogs(twin.tab).is_empty()
+  wait(400ms)
+  expect twin.tab.texts(css(".results li small")) == ["6 of 6", "0 scrapes", "10 presses, par 10"]
+  expect twin.tab.count(css(".results li.earned")) == 3
+}
+
+test "with Slow clockwork on, a second of F is 240 ticks, and the next second is 36" {
+  set_time_limit(120s)
+  tab = get_ready()
+  tab.press("escape")
+  tab.click("Slow clockwork, with more time to press")
+  tab.click("Resume")
+  wait_until_moving(tab, 600ms)
+  tab.key_down("f")
+  wait(1s)
+  tab.key_up("f")
+  (later, tick) = each((0s, 240), (1s, 276))
+  wait(later)
+  expect_tick(tab, tick, pace: 36)
+}
+
+test "Glass Lagoon doesn't slow down for its advice while F is held" {
+  set_time_limit(120s)
+  tab = get_ready(:lagoon)
+  tab.key_down("f")
+  wait_until_moving(tab)
+  var was_urged = false
+  for _ in 0..30 {
+    wait(100ms)
+    if tab.screen().contains("Press now") { was_urged = true }
+  }
+
+  expect was_urged
+  expect_tick(tab, 720, pace: 240, waters: :lagoon)
+}
+
+test "the hurried pilot finishes in 15.6 s, the results wait a second, and the next dive is unhurried" {
+  set_time_limit(300s)
+  tab = dive_into("Rose Arches")
+  tab.resize(320, 200)
+  wait(70s)
+  tab.set_frame_rate(60)
+  tab.click("Watch the pilot")
+  tab.key_down("f")
+  wait(1200ms + 15_600ms + 900ms)
+  expect dialogs(tab).is_empty() and counts(tab) == ["10 par 10", "0"]
+  expect tab.count(css(".hud .pearl.caught")) == 6
+  wait(200ms)
+  expect dialogs(tab) == ["The pilot's dive"]
+
+  tab.key_repeat("f")
+  tab.click("Your turn")
+  tab.key_repeat("f")
+  wait_until_moving(tab)
+  expect not is_hurrying(tab)
+}
+
+test "after a pause, Z, R or leaving the window, it takes a fresh hold to hurry" {
+  set_time_limit(240s)
+  tab = under_way()
+  tab.key_down("f")
+  for way in ["escape", "z", "r", "leaving"] {
+    expect is_hurrying(tab)
+    if way == "leaving" {
+      tab.hide()
+      tab.show()
+    } else {
+      tab.press(way)
+    }
+
+    tab.key_repeat("f")
+    is_paused = way is "escape" | "leaving"
+    if is_paused { tab.click("Resume") }
+    tab.key_repeat("f")
+    wait_until_moving(tab, if is_paused { 600ms } else { 1200ms })
+    tab.key_repeat("f")
+    expect not is_hurrying(tab)
+    tab.key_up("f")
+    tab.key_down("f")
+  }
+
+  expect is_hurrying(tab)
+}
+
+test "Space is one press while F is held, and the dive goes on hurrying" {
+  set_time_limit(120s)
+  tab = under_way()
+  tab.key_down("f")
+  tab.press("space")
+  expect is_hurrying(tab) and counts(tab)[0] == "1 par 10"
+}
+
+test "F does nothing with Ctrl, Alt or Command, whichever went down first, but works with Shift" {
+  set_time_limit(240s)
+  tab = under_way()
+  for other in ["ctrl", "alt", "meta", "shift"] {
+    for (first, second) in [(other, "f"), ("f", other)] {
+      tab.key_down(first)
+      tab.key_down(second)
+      expect is_hurrying(tab) == (other == "shift")
+      tab.key_up("f")
+      tab.key_up(other)
+    }
+  }
+
+  expect not is_hurrying(tab) and counts(tab)[0] == "0 par 10"
+}
+
+test "a context menu ends a hold of F, since the key could come up unheard" {
+  set_time_limit(120s)
+  tab = under_way((320, 568))
+  tab.key_down("f")
+  tab.right_click(css("#sea"))
+  expect not is_hurrying(tab)
+}
+
+test "F that goes down in the menu, the help or the pause doesn't hurry the dive that follows" {
+  set_time_limit(120s)
+  place = each("menu", "help", "pause")
+  tab = get_ready()
+  tab.press("escape")
+  if place == "menu" { tab.click("All reefs") }
+  if place == "help" { tab.click("How it works") }
+  before = tab.screen()
+  tab.key_down("f")
+  expect tab.screen() == before
+
+  if place == "help" { tab.click("Got it") }
+  if place == "menu" { tab.press_in("Dive into Rose Arches", "enter") } else { tab.click("Resume") }
+  tab.key_repeat("f")
+  wait_until_moving(tab, if place == "menu" { 1200ms } else { 600ms })
+  expect not is_hurrying(tab)
+}
+
+test "F doesn't hurry the pilot behind the menu" {
+  set_time_limit(120s)
+  tab = open_tab("/")
+  tab.resize(320, 200)
+  tab.set_frame_rate(10)
+  tab.key_down("f")
+
+  // The tour goes on to the next reef once the pilot has finished this one.
+  finish = 1s * Chart.survey(:lagoon, 1).route.replay().end.ticks / 60
+  wait(finish - 500ms)
+  expect tab.name_of(css("#sea")).contains("Glass Lagoon")
+  wait(1s)
+  expect tab.name_of(css("#sea")).contains("Kelp Gardens")
+}
+
+test "however slowly the frames come, a hurried frame is 12 ticks, so no chamber is skipped" {
+  set_time_limit(120s)
+  tab = under_way()
+  tab.set_frame_rate(1)
+  tab.key_down("f")
+
+  // A wait ends with a frame of its own, so these are nine frames, and then two at a time.
+  wait(8s)
+  expect chamber(tab) == 4
+  for next in [3, 2, 1] {
+    wait(1s)
+    expect chamber(tab) == next
+  }
+}
