@@ -35,7 +35,7 @@ pub type Phase =
   | finished
 
 // Something that the player is holding down, to hurry.
-pub type Hold = key
+pub type Hold = key | pointer(id: Int)
 
 pub live logbook = storage.slot("nautilus-logbook", Logbook {})
 

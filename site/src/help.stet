@@ -31,7 +31,9 @@ pub view HelpButton() {
         "last one that you caught before any miss, and again at once to go one further. The dive can "
         "still earn “Every pearl”, but the other two stars need an unbroken dive from the start."
       </p>
-      <p>"Hold " <kbd>"F"</kbd> " to go four times as fast. It costs no stars."</p>
+      <p>
+        "Hold " <kbd>"F"</kbd> " or the “Hurry” button to go four times as fast. It costs no stars."
+      </p>
       <Legend/>
       <shortcuts.Sheet commands={keys.commands} class="keys"/>
       <footer><button class="primary" on.click={@is_open = false}>"Got it"</button></footer>

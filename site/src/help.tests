@@ -34,7 +34,7 @@ test "the help explains winding back, what it costs, its wake and its key" {
 test "the help explains hurrying, and lists its key once" {
   tab = open_tab("/")
   tab.click("How it works")
-  expect tab.has_text(css(".help"), "Hold F to go four times as fast")
+  expect tab.has_text(css(".help"), "Hold F or the “Hurry” button to go four times as fast")
   expect tab.texts(css(".keys dt")).filter(it => it.contains("Hurry")) == ["Hurry, while it's held"]
 }
 

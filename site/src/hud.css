@@ -50,10 +50,8 @@ dd small { font-size: 0.75rem; font-weight: 400 }
   pointer-events: auto;
 }
 
-.back {
+.back, .hurry {
   position: absolute;
-  top: 82px;
-  left: 16px;
   display: flex;
   align-items: center;
   gap: 2px 8px;
@@ -67,13 +65,17 @@ dd small { font-size: 0.75rem; font-weight: 400 }
   font-weight: 700;
   text-align: center;
   cursor: pointer;
-  touch-action: manipulation;
 }
 
-.back.urgent { border-color: #4a2a12; background: var(--gold); color: var(--ink); box-shadow: 0 0 22px #ffe07a99 }
+.back { top: 82px; left: 16px; touch-action: manipulation }
+
+/* This leaves the right edge to the marker. A finger that slides isn't taken for a scroll. */
+.hurry { right: 24px; bottom: 20px; touch-action: none }
+
+.back.urgent, .hurry[aria-pressed="true"] { border-color: #4a2a12; background: var(--gold); color: var(--ink); box-shadow: 0 0 22px #ffe07a99 }
 .back:focus-visible { outline: 2px solid var(--cream); outline-offset: 2px }
 
-.message { inset: auto 16px 20px calc(var(--dial) + 90px); display: grid; justify-items: center }
+.message { inset: auto 136px 20px calc(var(--dial) + 90px); display: grid; justify-items: center }
 
 .message p {
   margin: 0;
@@ -89,6 +91,15 @@ dd small { font-size: 0.75rem; font-weight: 400 }
 
 @media (min-width: 1100px) {
   .message { right: calc(var(--dial) + 90px) }
+}
+
+@media (max-width: 900px) {
+  .message { right: 108px }
+}
+
+/* The gauges are wider than a small dial. */
+@media (min-height: 481px) {
+  .message { left: max(var(--dial) + 90px, 244px) }
 }
 
 @media (max-width: 560px) {
@@ -110,14 +121,19 @@ dd small { font-size: 0.75rem; font-weight: 400 }
 
 /* A wider button would cover the shell. */
 @media (max-width: 900px), (max-height: 560px), (orientation: portrait) {
-  .back { flex-direction: column; width: 76px; padding: 6px 3px; font-size: 0.8rem; line-height: 1.15; white-space: normal }
+  .back, .hurry { flex-direction: column; width: 76px; padding: 6px 3px; font-size: 0.8rem; line-height: 1.15; white-space: normal }
 }
 
 @media (orientation: portrait) {
-  /* It's beside the dial, and in front of the instruments' box, where a tap would be a press. */
-  .back { z-index: 1; top: auto; bottom: 58px; left: 6px; max-width: calc(50vw - var(--dial) / 2 - 11px) }
+  /* They're beside the dial, and in front of the instruments' box, where a tap would be a press. */
+  .back, .hurry { z-index: 1; top: auto; bottom: 58px; max-width: calc(50vw - var(--dial) / 2 - 11px) }
+  .back { left: 6px }
+  .hurry { right: 6px }
 
   /* This leaves the right edge to the marker of a shallow pearl. */
   .message { inset: 80px 24px auto }
+}
+
+@media (max-width: 700px), (orientation: portrait) {
   .message p { padding: 6px 14px; font-size: 0.9rem }
 }

@@ -1,6 +1,7 @@
 // What's written over the sea during a dive.
 import icons { Icon }
 import ./game
+import ./keys
 import ./settings
 import ./winding { BackButton }
 
@@ -40,6 +41,7 @@ pub view Hud() {
       on.mousedown={event.prevent_default()}
     />
   }
+  if game.phase is not :paused | :finished { <HurryButton/> }
   <div class="message" role="status">
     if game.phase is :winding(_) and game.session.is_just_wound_back() {
       <p>"Back at pearl {@score.pearls}. Get ready."</p>
@@ -51,4 +53,23 @@ pub view Hud() {
       <p>"The pilot is swimming the route that the pearls were laid on."</p>
     }
   </div>
+}
+
+// It never takes the focus, since the keyboard has F. A long touch mustn't open a menu.
+view HurryButton() {
+  <button
+    class="plain hurry"
+    tabindex="-1"
+    aria-keyshortcuts="F"
+    aria-pressed={game.is_hurrying}
+    on.pointerdown={keys.hurry_pointer_down(event)}
+    on.pointermove={keys.hurry_pointer_move(event)}
+    on.pointerup={game.let_go(:pointer(event.id))}
+    on.pointercancel={game.let_go(:pointer(event.id))}
+    on.mousedown={event.prevent_default()}
+    on.contextmenu={event.prevent_default()}
+  >
+    <Icon name={icons.fast_forward}/>
+    "Hurry"
+  </button>
 }

@@ -1,5 +1,6 @@
 // Hurrying, as a player does it. Unless a test says otherwise, it has 60 frames a second.
-import test_tabs { BrowserTab, css, open_tab, wait }
+import random
+import test_tabs { BrowserTab, css, open_blank_tab, open_tab, wait }
 import ./playing { counts, dialogs, dive_into, order }
 import ./rules/chart { Chart }
 import ./rules/session { Session }
@@ -38,12 +39,14 @@ fn under_way(screen: (Int, Int) = (320, 200)) -> BrowserTab {
 // The number of the chamber that the valve is in.
 fn chamber(tab: BrowserTab) -> Int { order(tab)[6..].to_int() else panic("there's no order") }
 
+fn is_lit(tab: BrowserTab) -> Bool { tab.attribute("Hurry", "aria-pressed") == "true" }
+
 // Watches the valve for half a second, which is 30 ticks or 120. It spends 28 in each chamber.
 fn is_hurrying(tab: BrowserTab) -> Bool {
   before = chamber(tab)
   wait(500ms)
   passed = (before - chamber(tab)).floor_mod(7 + tab.count(css(".hud .pearl.caught")))
-  expect passed is 1 | 2 | 4 | 5
+  expect passed is 1 | 2 | 4 | 5 and is_lit(tab) == (passed >= 4)
   passed >= 4
 }
 
@@ -64,15 +67,16 @@ test "F held from Get ready swims 240 ticks in the first second, and 60 in one a
   set_time_limit(120s)
   tab = get_ready()
   tab.key_down("f")
+  expect not is_lit(tab)
   wait_until_moving(tab)
   wait(1s)
-  expect order(tab) == "Flood 6"
+  expect order(tab) == "Flood 6" and is_lit(tab)
   tab.key_up("f")
   if each(false, true) {
     expect_tick(tab, 240)
   } else {
     wait(1s)
-    expect order(tab) == "Drain 4" and counts(tab) == ["0 par 10", "0"]
+    expect order(tab) == "Drain 4" and counts(tab) == ["0 par 10", "0"] and not is_lit(tab)
     expect_tick(tab, 300)
   }
 }
@@ -135,7 +139,7 @@ test "the hurried pilot finishes in 15.6 s, the results wait a second, and the n
   tab.key_down("f")
   wait(1200ms + 15_600ms + 900ms)
   expect dialogs(tab).is_empty() and counts(tab) == ["10 par 10", "0"]
-  expect tab.count(css(".hud .pearl.caught")) == 6
+  expect tab.count(css(".hud .pearl.caught")) == 6 and not is_lit(tab)
   wait(200ms)
   expect dialogs(tab) == ["The pilot's dive"]
 
@@ -223,12 +227,13 @@ test "F that goes down in the menu, the help or the pause doesn't hurry the dive
   expect not is_hurrying(tab)
 }
 
-test "F doesn't hurry the pilot behind the menu" {
+test "F doesn't hurry the pilot behind the menu, which has no button for it" {
   set_time_limit(120s)
   tab = open_tab("/")
   tab.resize(320, 200)
   tab.set_frame_rate(10)
   tab.key_down("f")
+  expect not tab.is_visible("Hurry")
 
   // The tour goes on to the next reef once the pilot has finished this one.
   finish = 1s * Chart.survey(:lagoon, 1).route.replay().end.ticks / 60
@@ -251,4 +256,110 @@ test "however slowly the frames come, a hurried frame is 12 ticks, so no chamber
     wait(1s)
     expect chamber(tab) == next
   }
+}
+
+test "a finger on any part of Hurry is no press, and doesn't keep another finger from pressing" {
+  set_time_limit(180s)
+  open_blank_tab().add_touch_screen()
+  tab = under_way((320, 568))
+  box = tab.bounding_box("Hurry")
+  tab.finger_down("Hurry", each(4.0, box.width - 4.0), box.height / 2.0)
+  wait(50ms)
+  expect is_lit(tab) and counts(tab)[0] == "0 par 10"
+  tab.finger_down(css("#sea"), 160.0, 250.0, finger: 2)
+  tab.finger_up(finger: 2)
+  expect is_hurrying(tab) and counts(tab)[0] == "1 par 10"
+
+  // It slides within the button, and then onto the dial.
+  tab.finger_move("Hurry", box.width / 2.0, 6.0)
+  expect is_hurrying(tab)
+  tab.finger_move("Hurry", -80.0, 0.0)
+  expect not is_hurrying(tab)
+  tab.finger_up()
+  expect not is_hurrying(tab) and counts(tab)[0] == "1 par 10"
+}
+
+test "the mouse hurries until it's let go or slides off, and Enter then still presses the valve" {
+  set_time_limit(120s)
+  tab = under_way((568, 320))
+  tab.hover("Hurry")
+  tab.pointer_down()
+  tab.point_at("Hurry", 10.0, 10.0)
+  expect is_hurrying(tab)
+  if each(false, true) {
+    tab.point_at(css(".dial"), 60.0, 60.0)
+    expect not is_lit(tab)
+  }
+
+  tab.pointer_up()
+  expect not is_hurrying(tab) and counts(tab)[0] == "0 par 10"
+  tab.press("enter")
+  expect counts(tab)[0] == "1 par 10" and not is_lit(tab)
+}
+
+test "a pause or starting over ends a hold of the button, and letting go then does nothing" {
+  set_time_limit(180s)
+  tab = under_way((568, 320))
+  for key in ["escape", "r", "z"] {
+    tab.hover("Hurry")
+    tab.pointer_down()
+    expect is_lit(tab)
+    tab.press(key)
+    if key == "escape" {
+      tab.pointer_up()
+      expect dialogs(tab) == ["Paused"] and not tab.is_visible("Hurry")
+      tab.press("escape")
+    }
+
+    wait_until_moving(tab, if key == "escape" { 600ms } else { 1200ms })
+    expect not is_hurrying(tab)
+    if key != "escape" { tab.pointer_up() }
+    expect counts(tab)[0] == "0 par 10"
+  }
+}
+
+test "in any run of F, the mouse and two fingers, Hurry is lit just while one of them holds it" {
+  set_time_limit(240s)
+  tab = under_way((320, 568))
+  var rng = random.new(1), down = Set<Int>(), lit_steps = 0
+  for step in 0..60 {
+    // Letting go is the likelier, so that there's often nothing held.
+    way = rng.below(4)
+    if down.has(way) {
+      down.swap_remove(way)
+      match way {
+        0 => tab.key_up("f")
+        3 => tab.pointer_up()
+        finger => tab.finger_up(finger: finger)
+      }
+    } else if rng.below(2) == 0 {
+      down.add(way)
+      match way {
+        0 => tab.key_down("f")
+        3 => {
+          tab.hover("Hurry")
+          tab.pointer_down()
+        }
+        finger => tab.finger_down("Hurry", 20.0 * F64(finger), 20.0, finger: finger)
+      }
+    }
+
+    expect (step, is_lit(tab)) == (step, not down.is_empty())
+    if not down.is_empty() { lit_steps += 1 }
+  }
+
+  expect 10 <= lit_steps <= 55 and counts(tab)[0] == "0 par 10"
+}
+
+test "a touch that's interrupted ends its hold, and a click with Ctrl begins none" {
+  set_time_limit(120s)
+  tab = under_way((320, 568))
+  tab.finger_down("Hurry", 20.0, 20.0)
+  expect is_lit(tab)
+  tab.cancel_touch()
+  expect not is_lit(tab)
+  tab.key_down("ctrl")
+  tab.hover("Hurry")
+  tab.pointer_down()
+  expect not is_hurrying(tab)
 }

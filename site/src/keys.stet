@@ -51,6 +51,21 @@ pub fn click(event: PointerEvent) {
   if event.click_count == 0 { _ = game.press() }
 }
 
+// The Hurry button is held from when a finger or the main button goes down on it.
+pub fn hurry_pointer_down(event: PointerEvent) {
+  if event.button != 0 or event.ctrl or event.alt or event.meta { return }
+  game.hurry(:pointer(event.id))
+}
+
+// The button goes on hearing a pointer that has slid off it.
+pub fn hurry_pointer_move(event: PointerEvent) {
+  is_on_button = 0.0 <= event.x <= event.width and 0.0 <= event.y <= event.height
+
+  // If the main button comes up while another stays down, the browser calls that a move.
+  is_main_let_go = not event.touch and event.button == 0
+  if not is_on_button or is_main_let_go { game.let_go(:pointer(event.id)) }
+}
+
 pub fn key_up(event: KeyEvent) {
   if event.code == @hurry_code { game.let_go(:key) }
 

@@ -1,4 +1,5 @@
 import test_tabs { BrowserTab, css, open_blank_tab, open_tab, wait }
+import ./playing { dive_into }
 import ./winding { after_a_miss, press_z }
 
 with test_tabs
@@ -50,11 +51,29 @@ const screens = [
   (390, 844),
   (561, 568),
   (568, 320),
+  (640, 568),
+  (701, 568),
   (740, 360),
   (768, 1024),
   (901, 568),
   (1280, 800),
 ]
+
+fn expect_controls_fit(tab: BrowserTab, width: Int, height: Int, least: Int = 0) {
+  expect tab.is_visible("Hurry") and tab.bounding_box("Hurry").height >= 44.0
+  expect_apart(
+    tab,
+    ".hud > *, .back, .hurry, .dial, .gauges, .message p",
+    width,
+    height,
+    least: least,
+  )
+  for button in tab.bounding_boxes(css(".back, .hurry")) {
+    expect not button.overlaps(tab.bounding_box(css(".order")))
+  }
+
+  expect not tab.overflows_horizontally(css(".plaque, .back, .hurry"))
+}
 
 test "on any screen, each of a dive's controls is whole and clear of the others" {
   set_time_limit(240s)
@@ -74,9 +93,19 @@ test "on any screen, each of a dive's controls is whole and clear of the others"
   for (width, height) in screens {
     tab.resize(width, height)
     expect tab.is_visible("Back to the start")
-    expect_apart(tab, ".hud > *, .back, .dial, .gauges, .message p", width, height, least: 6)
-    expect not tab.bounding_box(css(".back")).overlaps(tab.bounding_box(css(".order")))
-    expect not tab.overflows_horizontally(css(".plaque, .back"))
+    expect_controls_fit(tab, width, height, least: 7)
+  }
+}
+
+test "on any screen, so is each control of the pilot's dive" {
+  set_time_limit(240s)
+  tab = dive_into("Glass Lagoon")
+  tab.resize(320, 200)
+  wait(55s)
+  tab.click("Watch the pilot")
+  for (width, height) in screens {
+    tab.resize(width, height)
+    expect_controls_fit(tab, width, height, least: 6)
   }
 }
 

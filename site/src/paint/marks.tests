@@ -112,6 +112,6 @@ test "on an upright phone, nothing covers the marker at any depth that a pearl c
     height: bottom - top + 24.0,
   }
 
-  covers = tab.bounding_boxes(css(".hud > *, .message p, .instruments"))
+  covers = tab.bounding_boxes(css(".hud > *, .message p, .instruments, .hurry"))
   expect not covers.any(box => box.overlaps(lane))
 }
