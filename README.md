@@ -37,7 +37,7 @@ It's written in Stet, whose pages are experimental. It has been tried only in Ch
   Shift and Caps Lock make no difference.
 - **Hurry is at the bottom right,** or beside the dial on an upright screen, and is gone while the
   pause or the results are open. It isn't lit during "Get ready", even if it's held. It never takes
-  the focus, since the keyboard has F.
+  the focus, since the keyboard has F. While one finger holds it, another can tap the other buttons.
 - **The dial magnifies the shell's middle,** more with each pearl, so that the smallest chambers can
   be read. They keep their directions and their order of size. The shell in the sea is to scale.
 - **Gold numbers are never left out.** If their lines are too short to hold them apart, as just

@@ -35,7 +35,7 @@ pub type Phase =
   | finished
 
 // Something that the player is holding down, to hurry.
-pub type Hold = key | pointer(id: Int)
+pub type Hold = key | finger(id: Int) | mouse_or_pen(id: Int)
 
 pub live logbook = storage.slot("nautilus-logbook", Logbook {})
 
@@ -45,6 +45,7 @@ pub var scenery = Scenery(@session)
 var holds = Set<Hold>()
 
 pub live is_hurrying = @phase == :swimming and not @holds.is_empty()
+pub live is_finger_holding = @holds.any(hold => hold is :finger(_))
 
 pub live forecast = Forecast(@session.dive, @session.chart.reef(), @session.chart.waters.sight)
 

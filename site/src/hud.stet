@@ -26,10 +26,16 @@ pub view Hud() {
       class="plain round sound"
       aria-label={if settings.has_sound { "Mute" } else { "Unmute" }}
       on.click={settings.toggle_sound()}
+      on.pointerup={if keys.is_tap_beside_hurry(event) { settings.toggle_sound() }}
     >
       <Icon name={if settings.has_sound { icons.volume_2 } else { icons.volume_x }}/>
     </button>
-    <button class="plain round" aria-label="Pause" on.click={game.pause()}>
+    <button
+      class="plain round"
+      aria-label="Pause"
+      on.click={game.pause()}
+      on.pointerup={if keys.is_tap_beside_hurry(event) { game.pause() }}
+    >
       <Icon name={icons.pause}/>
     </button>
   </header>
@@ -38,6 +44,7 @@ pub view Hud() {
     <BackButton
       class="plain back"
       class.urgent={game.session.dive.has_missed()}
+      on.pointerup={if keys.is_tap_beside_hurry(event) { game.wind_back() }}
       on.mousedown={event.prevent_default()}
     />
   }
@@ -64,8 +71,8 @@ view HurryButton() {
     aria-pressed={game.is_hurrying}
     on.pointerdown={keys.hurry_pointer_down(event)}
     on.pointermove={keys.hurry_pointer_move(event)}
-    on.pointerup={game.let_go(:pointer(event.id))}
-    on.pointercancel={game.let_go(:pointer(event.id))}
+    on.pointerup={keys.hurry_pointer_up(event)}
+    on.pointercancel={keys.hurry_pointer_up(event)}
     on.mousedown={event.prevent_default()}
     on.contextmenu={event.prevent_default()}
   >

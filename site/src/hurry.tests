@@ -6,7 +6,7 @@ import ./rules/chart { Chart }
 import ./rules/session { Session }
 import ./rules/waters { Waters }
 import ./twin { Twin }
-import ./winding { pilots_presses }
+import ./winding { after_a_miss, pilots_presses }
 
 with test_tabs
 
@@ -277,6 +277,35 @@ test "a finger on any part of Hurry is no press, and doesn't keep another finger
   expect not is_hurrying(tab)
   tab.finger_up()
   expect not is_hurrying(tab) and counts(tab)[0] == "1 par 10"
+}
+
+test "while a finger holds Hurry, another works Mute, Pause or the way back, once" {
+  set_time_limit(180s)
+  tab = after_a_miss().tab
+  tab.resize(568, 320)
+  for button in ["Mute", "Pause", "Back to pearl 2"] {
+    tab.finger_down("Hurry", 20.0, 20.0)
+    tab.finger_down(button, 20.0, 20.0, finger: 2)
+    expect is_lit(tab)
+    tab.finger_up(finger: 2)
+    if button == "Mute" { expect tab.is_visible("Unmute") and is_lit(tab) }
+    tab.finger_up()
+    if button == "Pause" {
+      expect dialogs(tab) == ["Paused"]
+      tab.click("Resume")
+      wait(800ms)
+    }
+  }
+
+  expect tab.is_visible("Back at pearl 2. Get ready.") and counts(tab) == ["4 par 10", "0"]
+
+  // Beside F or the mouse, a tap is a click, and mustn't act twice.
+  tab.key_down("f")
+  tab.hover("Hurry")
+  tab.pointer_down()
+  tab.finger_down("Unmute", 20.0, 20.0)
+  tab.finger_up()
+  expect tab.is_visible("Mute")
 }
 
 test "the mouse hurries until it's let go or slides off, and Enter then still presses the valve" {

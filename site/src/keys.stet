@@ -1,6 +1,6 @@
 // The keyboard and the pointer.
 import widgets/shortcuts { Command }
-import ./game
+import ./game { Hold }
 import ./settings
 
 pub type Shortcut = hurry | pause | wind_back | start_over | toggle_sound
@@ -54,16 +54,30 @@ pub fn click(event: PointerEvent) {
 // The Hurry button is held from when a finger or the main button goes down on it.
 pub fn hurry_pointer_down(event: PointerEvent) {
   if event.button != 0 or event.ctrl or event.alt or event.meta { return }
-  game.hurry(:pointer(event.id))
+  game.hurry(hold_of(event))
 }
 
 // The button goes on hearing a pointer that has slid off it.
 pub fn hurry_pointer_move(event: PointerEvent) {
-  is_on_button = 0.0 <= event.x <= event.width and 0.0 <= event.y <= event.height
-
   // If the main button comes up while another stays down, the browser calls that a move.
   is_main_let_go = not event.touch and event.button == 0
-  if not is_on_button or is_main_let_go { game.let_go(:pointer(event.id)) }
+  if not is_on_button(event) or is_main_let_go { game.let_go(hold_of(event)) }
+}
+
+pub fn hurry_pointer_up(event: PointerEvent) { game.let_go(hold_of(event)) }
+
+fn hold_of(event: PointerEvent) -> Hold {
+  if event.touch { :finger(event.id) } else { :mouse_or_pen(event.id) }
+}
+
+fn is_on_button(event: PointerEvent) -> Bool {
+  0.0 <= event.x <= event.width and 0.0 <= event.y <= event.height
+}
+
+// A browser makes no click of a tap while another finger is down. So while one holds Hurry, the
+// other buttons act as the second finger lifts.
+pub fn is_tap_beside_hurry(event: PointerEvent) -> Bool {
+  event.touch and game.is_finger_holding and is_on_button(event)
 }
 
 pub fn key_up(event: KeyEvent) {
