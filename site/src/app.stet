@@ -25,6 +25,9 @@ claim never uses game.press except [keys.space_down, keys.pointer_down, keys.cli
 // A dive is wound back only by the function that also stands it still.
 claim never uses Session.wind_back except [game.wind_back]
 
+// Only F and the Hurry button begin a hold.
+claim never uses game.hurry except [keys.hurry_key_down, keys.hurry_pointer_down]
+
 // With the sound off, no tone is started.
 claim before sound.play(_, _) { settings.has_sound }
 claim never uses Speaker except [sound.play]

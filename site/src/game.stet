@@ -79,6 +79,8 @@ pub fn dive_into(waters: Waters) {
 pub fn start_over(helm: Helm) { begin(@session.chart, helm) }
 
 fn begin(chart: Frozen<Chart>, helm: Helm) {
+  claim @holds.is_empty()
+
   sound.wake()
   load(chart, helm)
   interrupt(:winding(winding_seconds))
@@ -88,6 +90,7 @@ fn begin(chart: Frozen<Chart>, helm: Helm) {
 pub fn wind_back() {
   claim never uses Session.press
   claim Session.wind_back.calls.size <= 1
+  claim if Session.wind_back called { @holds.is_empty() }
 
   if @session.helm == :pilot { return }
 
@@ -111,11 +114,15 @@ fn load(chart: Frozen<Chart>, helm: Helm) {
 
 // Whatever stops a dive also ends its holds, so it takes a fresh one to hurry again.
 fn interrupt(next: Phase) {
+  claim @holds.is_empty()
+
   @phase = next
   @holds.clear()
 }
 
 pub fn pause() {
+  claim if old @phase is :swimming | :winding(_) { @holds.is_empty() }
+
   if @phase is :swimming | :winding(_) { interrupt(:paused) }
 }
 
@@ -124,10 +131,27 @@ pub fn resume() {
 }
 
 pub fn hurry(hold: Hold) {
+  spec is_diving = old @phase is :swimming | :winding(_)
+  claim every other: Hold {
+    @holds.has(other) == ((old @holds).has(other) or (is_diving and other == hold))
+  }
+
+  claim never uses Session.press
+  claim identical(@phase, old @phase)
+
   if @phase is :swimming | :winding(_) { @holds.add(hold) }
 }
 
-pub fn let_go(hold: Hold) { @holds.swap_remove(hold) }
+pub fn let_go(hold: Hold) {
+  claim every other: Hold {
+    @holds.has(other) == ((old @holds).has(other) and other != hold)
+  }
+
+  claim never uses Session.press
+  claim identical(@phase, old @phase)
+
+  @holds.swap_remove(hold)
+}
 
 // Returns false if the dive takes no presses just now.
 pub fn press() -> Bool {
@@ -164,6 +188,15 @@ fn run_frame(seconds: F64) {
   claim never uses Session.press
   claim never uses Session.wind_back
 
+  // A hold doesn't shorten the time that a dive stands still.
+  claim if old @phase is :winding(left) and left > seconds {
+    identical(@phase, Phase.winding(left - seconds))
+  }
+
+  claim if old @phase is :stopping(left) and left > seconds {
+    identical(@phase, Phase.stopping(left - seconds))
+  }
+
   match @phase {
     :menu => show_off(seconds)
     :winding(left) => {
@@ -171,8 +204,7 @@ fn run_frame(seconds: F64) {
       @phase = if left > seconds { :winding(left - seconds) } else { :swimming }
     }
     :swimming => {
-      // On a very slow screen, seeing the valve in every chamber comes before hurrying.
-      swim(min(seconds * pace(), short_frame))
+      swim_at_pace(seconds)
       if @session.is_over() { finish() }
     }
     :paused => {}
@@ -182,6 +214,20 @@ fn run_frame(seconds: F64) {
     }
     :finished => @scenery.run(seconds, @session)
   }
+}
+
+fn swim_at_pace(seconds: F64) {
+  require 0.0 <= seconds <= longest_frame
+
+  spec is_held = old @phase == :swimming and not old @holds.is_empty()
+  claim old @is_hurrying == is_held
+  claim Session.run.calls.size == 1
+  claim before Session.run(_, given) {
+    if is_held { given == min(seconds * 4.0, 0.2) } else { given <= seconds }
+  }
+
+  // On a very slow screen, seeing the valve in every chamber comes before hurrying.
+  swim(min(seconds * pace(), short_frame))
 }
 
 fn pace() -> F64 {
@@ -205,6 +251,8 @@ fn show_off(seconds: F64) {
 }
 
 fn finish() {
+  claim interrupt called
+
   interrupt(:stopping(stopping_seconds))
   if @session.helm == :pilot { return }
 

@@ -13,9 +13,6 @@ pub const commands: List<Command<Shortcut>> = [
   Command { id: Shortcut.toggle_sound, label: "Sound on or off", keys: "m" },
 ]
 
-// Shift makes no difference to F, though the help needn't list that.
-const heard = commands + [Command { id: Shortcut.hurry, label: "Hurry", keys: "shift+f" }]
-
 // Fingers that land within this many milliseconds are one tap.
 const tap_ms = 100.0
 
@@ -53,6 +50,13 @@ pub fn click(event: PointerEvent) {
 
 // The Hurry button is held from when a finger or the main button goes down on it.
 pub fn hurry_pointer_down(event: PointerEvent) {
+  spec is_plain = not (event.ctrl or event.alt or event.meta)
+  claim game.hurry called == (event.button == 0 and is_plain)
+
+  // It's no press, and doesn't make the next finger part of the same tap.
+  claim never uses game.press
+  claim identical(@tapped_at, old @tapped_at)
+
   if event.button != 0 or event.ctrl or event.alt or event.meta { return }
   game.hurry(hold_of(event))
 }
@@ -108,7 +112,15 @@ pub fn space_down(event: KeyEvent) {
   if not event.repeat { _ = game.press() }
 }
 
-fn hurry_key_down(event: KeyEvent) {
+// A key that's still down from an earlier hold doesn't begin another.
+pub fn hurry_key_down(event: KeyEvent) {
+  spec is_plain = not (event.ctrl or event.alt or event.meta)
+  claim game.hurry called == (is_plain and not event.repeat)
+  claim never uses game.press
+
+  if event.ctrl or event.alt or event.meta { return }
+  event.prevent_default()
+  if event.repeat { return }
   @hurry_code = event.code
   game.hurry(:key)
 }
@@ -124,6 +136,11 @@ pub fn key_down(event: KeyEvent) {
     return
   }
 
+  if event.key is "f" | "F" {
+    hurry_key_down(event)
+    return
+  }
+
   // A held Enter would click its button over and over.
   if event.repeat {
     if event.key == "Enter" { event.prevent_default() }
@@ -134,12 +151,12 @@ pub fn key_down(event: KeyEvent) {
 }
 
 fn run_shortcut(event: KeyEvent) {
-  match @listener.press(event, heard) {
-    some(:hurry) => hurry_key_down(event)
+  match @listener.press(event, commands) {
     some(:pause) => game.pause()
     some(:wind_back) => game.wind_back()
     some(:start_over) => game.start_over(:player)
     some(:toggle_sound) => settings.toggle_sound()
-    none => {}
+    // F is listed only for the help.
+    some(:hurry) | none => {}
   }
 }

@@ -206,6 +206,13 @@ pub fn Session.run(edit self, seconds: F64) -> List<Event> {
   events
 }
 
+// However its time was cut into frames, hurried or not, a dive depends only on its presses.
+pub proof fn pace_changes_nothing(a: Session, b: Session) {
+  require identical(a.chart, b.chart), a.helm == b.helm, a.dive.ticks == b.dive.ticks
+  require a.press_ticks == b.press_ticks, a.times_wound_back == b.times_wound_back
+  claim identical(a.dive, b.dive) and a.is_over() == b.is_over() and a.score() == b.score()
+}
+
 // The whole ticks that are due after this much more time, and the part of one that's left over.
 fn ticks_due(spare: F64, seconds: F64) -> (Int, F64) {
   require 0.0 <= spare <= 1.0, 0.0 <= seconds <= 1e6
