@@ -179,6 +179,26 @@ still. The wake, and the route on the results' chart. What Z and the button do o
 the button's words. A slow model swims the kept presses again after random runs of presses and
 winding back, and compares the whole route.
 
+### A hurried dive is the one that the same presses make unhurried
+
+**Proved.** Two dives of a reef with the same helm and the same presses are the same on any tick,
+however their time was cut into frames. If they've been wound back equally often, so are their
+scores, from which the stars come. The step that swims a frame gives the dive four times the frame's
+length, up to a fifth of a second, while it has a hold, and otherwise no more than the frame's
+length. Only the handlers for F and for a pointer going down on Hurry begin a hold, and only in a
+dive or its "Get ready". Neither makes a press, or begins a hold with Ctrl, Alt or Command held, for
+a repeat of F, or for any button but the main one. Letting go of one hold ends it and no other.
+Pausing, winding back and starting over end them all, and the finish calls the code that does. A
+hold doesn't speed the countdown of "Get ready" or of the second before the results.
+
+**Only tested.** That each frame of a dive takes that step once, and that the pilot behind the menu
+doesn't hurry. That the browser's events let a hold go: F coming up, a pointer lifting, sliding off
+or being canceled, and the tab being hidden. That the button is lit, keeps off the focus and lets a
+second finger tap the others. That a hurried dive finishes on the same tick.
+
+**Neither.** That a hold ends when the main mouse button comes up while another stays down, and that
+a long touch on Hurry opens no menu. The test browser can do neither.
+
 ### Gold leads to the pearl
 
 **Proved.** Each point of a forecast is where the dive will be, with no press, with a press now, or
@@ -217,7 +237,7 @@ that are found for two numbers can't overlap unless both are gold.
 
 **Only tested.** That gold numbers keep apart too, that the red line finds room for its number, and
 that no line shows through one. That at 1280 by 800 each of the dial's numbers is at least 13 pixels
-and clear of the valve. That the controls fit, on eleven screens from 320 by 568 up. That the circle
+and clear of the valve. That the controls fit, on thirteen screens from 320 by 568 up. That the circle
 is then painted as a ring that can be seen, where the shell is. That the marker can be seen, that
 the camera's edge is the screen's, and that the menu has no marker. That the dial is numbered, that
 the order under it and the advice count the same way, and that a number comes out as the right
@@ -244,7 +264,8 @@ A tone that's ringing as the sound is turned off is left to die away, which take
 | app.stet | The page, whose views are in the files beside it |
 
 The page uses Stet's look, dialogs, shortcuts and icons. Space is handled outside the shortcuts,
-since it has to work whichever button has the focus, and must ignore repeats. Toasts were left out
-because the advice changes several times a second and belongs in one place, and tooltips because
-a pointer over the sea is there to press. extra/undo was left out because it steps back one change
-at a time and keeps a redo, where a bookmark is chosen by its age and the later ones are forgotten.
+since it has to work whichever button has the focus, and must ignore repeats. So is F, since the
+shortcuts don't hear a key come up, and would tell it from Shift+F. Toasts were left out because the
+advice changes several times a second and belongs in one place, and tooltips because a pointer over
+the sea is there to press. extra/undo was left out because it steps back one change at a time and
+keeps a redo, where a bookmark is chosen by its age and the later ones are forgotten.
