@@ -98,7 +98,7 @@ test "no way of pressing the valve does anything for a while after the finish" {
   set_time_limit(180s)
   tab = dive_into("Glass Lagoon")
   tab.resize(320, 200)
-  (way, pointer) = (each("pointer", "space", "enter"), Vector { x: 240.0, y: 142.0 })
+  (way, pointer) = (each("pointer", "space", "enter"), Vector { x: 200.0, y: 142.0 })
   tab.point_at(css("#sea"), pointer.x, pointer.y)
   drift_to_the_finish(tab)
   for _ in 0..9 {
