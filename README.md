@@ -106,49 +106,59 @@ again. The button stands out once you've missed one, and the pause and the resul
 
 ## The rules that it keeps
 
-The rules are in site/src/rules, which knows nothing of the page. A proof covers the calls that
-return, and those about the page also rest on Stet's experimental model of one.
+The rules are in site/src/rules, which knows nothing of the page. A *tick* is a sixtieth of a second
+of a dive's own time, and a *beat* is the 28 ticks that the valve spends in each chamber.
+
+**One gap is shared by every rule below: how the page joins the proved parts together is only
+tested.** That means that each key, click or tap reaches the right code once, that the clock
+measures each frame and runs the dive once for it, and that the lines, figures and stars which are
+shown or saved are those of the dive that you're playing.
+
+A proof covers the calls that return, and those about the page rest on Stet's experimental model of
+one.
 
 ### One press changes exactly one chamber, which is always either full or empty
 
-**Proved.** A chamber has only the two states. The valve is always in a chamber, and moves to the
-next at the end of each beat. A press changes the valve's chamber and no other. As time passes, none
-of a player's chambers fills or drains, and only the handlers for their keys and pointer can make a
-press for them. However long a frame stalls, the dive is never run for more than half a beat at
-once. The handlers for Space, for a pointer going down and for the dial's click each make one press
-at most, and none with Ctrl, Alt or Command held. Nor do they make one for a repeat of Space, for
-any button but the main one, or for the click that follows a pointer's press. A finger that presses
-has its time kept, and a finger that lands within 100 ms of the kept time makes no press.
+**Proved.**
+- A chamber is full or empty. A press changes the valve's chamber and no other, and none of your
+  chambers fills or drains by itself.
+- The valve is always in a chamber, and moves to the next at the end of each beat. However long a
+  frame stalls, the dive is never run for more than half a beat at once.
+- Only the code for Space, for a pointer going down and for a click on the dial can press for you,
+  and each makes one press at most.
+- That code makes no press with Ctrl, Alt or Command held, for a repeat of Space, for any mouse
+  button but the main one, or for the click that follows a pointer's press.
+- A finger that presses has its time noted, and one that lands within 100 ms of that is no press.
 
-**Only tested.** That the dive is run only once in each frame, so that the valve isn't carried past
-a chamber. That nothing but a finger's press changes the kept time, so that a tap with several
-fingers is one press and a later finger is another. That the browser's events come to one press for
-each key, click or tap even if it's held, and that none is taken while the dive stands still. That a
-key which is still held when the pause or the results appear does nothing to them, and nor does a
-press that comes just after the finish. What R and M do on each screen.
+**Only tested.** That nothing else changes the noted time. That no press is taken while the dive
+stands still. That a key which is still held when the pause or the results appear does nothing to
+them, and nor does a press just after the finish. What R and M do on each screen.
 
 ### Lift and tilt come from the sizes and positions of the flooded chambers
 
-**Proved.** Each chamber is smaller than the one outside it. The shell's weight and its moments are
-exact sums over the chambers, and a press moves them by just that chamber's water. The lift is the
-share of the shell that's air less the share that's water, so flooding any chamber gives less lift,
-and draining one gives more. Between the jet's pulses, that makes the shell sink or rise faster on
-the next tick. A shell that isn't swinging starts to turn toward its tilt. On every tick a dive
-swims by its own shell's load, its jet and the current. The surface and the rock change only its
-depth and how fast that's changing.
+**Proved.**
+- Each chamber is smaller than the one outside it.
+- The shell's weight and its balance are exact sums over the chambers, and a press changes them by
+  just that chamber's water.
+- The lift is the share of the shell that's air, less the share that's water. So between the jet's
+  pulses, flooding any chamber makes the shell sink faster, and draining one makes it rise faster.
+- A shell that isn't swinging starts to turn toward its tilt.
+- The shell is moved by its own water, its jet and the current. The surface and the rock change only
+  its depth and how fast that's changing.
 
-**Only tested.** Whatever takes a sine or an arctangent. That's the measuring of each chamber from
-the outline that's drawn, the step from the moments to the tilt, and the direction of the jet. Tests
-try every possible shell: each balances at its tilt, and none tilts as far as 50°. Also only tested
-are how strong each force is, when the jet pulses, and that the shell never swims backward.
+**Only tested.** Whatever takes a sine or an arctangent: measuring each chamber from its drawn
+outline, turning the balance into a tilt, and aiming the jet. Tests try every possible shell, and
+each balances at its tilt, which is under 50°. Also how strong each force is, when the jet pulses,
+and that the shell never swims backward.
 
 ### Each pearl adds a chamber
 
-**Proved.** The shell always has seven chambers and one more for each pearl caught. The next pearl
-is caught just when it touches the circle of the shell's radius. It stays the next until then, or
-until the whole shell is past the whole pearl, and only winding back changes what became of it.
+**Proved.**
+- The shell always has seven chambers, and one more for each pearl caught.
+- The next pearl is caught just when it touches the shell's circle, and is missed only once the
+  whole shell is past the whole pearl. Only winding back changes what became of it.
 
-**Only tested.** That pearls are far enough apart for none to be touched out of turn, and that the
+**Only tested.** That pearls are too far apart to be touched out of turn, and that the circle's
 radius is 44 and grows by 2 with each pearl.
 
 ### Pearls lie along a route that the page has already swum
@@ -159,98 +169,111 @@ is then grown round its track.
 **Checked as each reef is made,** by swimming the pilot's presses again. The search tries again if
 that fails, and panics after 500 tries.
 
-**Proved.** No chart can be made unless that swim passes within 15 units of each pearl, catches them
-all, and reaches the finish without being stopped by rock, in just as many presses as par. That swim
-is made of a player's own presses and ticks, and the pilot that you watch repeats it tick for tick.
+**Proved.**
+- No reef is offered unless that swim passes within 15 units of each pearl, catches them all, and
+  reaches the finish with no scrape, in just as many presses as par.
+- The same presses would take you the same way, and the pilot that you watch repeats them tick for
+  tick.
 
 **Only tested.** That the search finds a reef. The tests try the named reefs and some random ones,
 and slow/every_reef.stet, which is run by hand, has found all 99,999 uncharted ones.
 
 ### A dive that's wound back is the one that its kept presses make
 
-**Proved.** At every moment, a player's dive is just what the presses that were kept would have made
-from the start, even with several on one tick. Each catch before the first miss is bookmarked on its
-own tick, and nothing else is. Winding back goes to the latest bookmark that's at least 60 ticks
-behind, whenever there is one, and forgets the later ones. It keeps the presses that had been made
-by then, and makes none. The pilot can't be wound back, and the page's clock never winds back.
+**Proved.**
+- At every moment, your dive is just what the presses that you kept would have made from the start.
+- Each catch before the first miss is bookmarked on its own tick, and nothing else is.
+- Winding back goes to the latest bookmark that's at least 60 ticks behind, whenever there is one,
+  and forgets the later ones. It keeps the presses that had been made by then, and makes none.
+- The pilot can't be wound back.
 
-**Only tested.** That the page starts over when there's no bookmark, moves the view, and stands
-still. The wake, and the route on the results' chart. What Z and the button do on each screen, and
-the button's words. A slow model swims the kept presses again after random runs of presses and
-winding back, and compares the whole route.
+**Only tested.** That the page winds back only when you ask, and starts over if there's no bookmark.
+That it then moves the view and stands still. The wake, the route on the results' chart, the
+button's words, and what Z and the button do on each screen.
 
 ### A hurried dive is the one that the same presses make unhurried
 
-**Proved.** Two dives of a reef with the same helm and the same presses are the same on any tick,
-however their time was cut into frames. If they've been wound back equally often, so are their
-scores, from which the stars come. The step that swims a frame gives the dive four times the frame's
-length, up to a fifth of a second, while it has a hold, and otherwise no more than the frame's
-length. Only the handlers for F and for a pointer going down on Hurry begin a hold, and only in a
-dive or its "Get ready". Neither makes a press, or begins a hold with Ctrl, Alt or Command held, for
-a repeat of F, or for any button but the main one. Letting go of one hold ends it and no other.
-Pausing, winding back and starting over end them all, and the finish calls the code that does. A
-hold doesn't speed the countdown of "Get ready" or of the second before the results.
+**Proved.**
+- The same presses on the same ticks make the same dive, at any pace. The score is the same too, if
+  the two were wound back equally often.
+- While there's a hold, a frame swims four times its length, up to a fifth of a second. Otherwise it
+  swims no more than its length.
+- The code for F and for Hurry makes no press. It begins a hold only in a dive or its "Get ready",
+  and never with Ctrl, Alt or Command held, for a repeat of F, or for any button but the main one.
+- Letting go of one hold ends it and no other. Pausing, winding back and starting over end them all.
+- A hold doesn't shorten "Get ready", or the second before the results.
 
-**Only tested.** That each frame of a dive takes that step once, and that the pilot behind the menu
-doesn't hurry. That the browser's events let a hold go: F coming up, a pointer lifting, sliding off
-or being canceled, and the tab being hidden. That the button is lit, keeps off the focus and lets a
-second finger tap the others. That a hurried dive finishes on the same tick.
+**Only tested.** That nothing but F and Hurry begins a hold, so that resuming doesn't bring one
+back. That a hold ends at the finish, when F comes up, when a pointer lifts, slides off or is
+canceled, and when the tab is hidden. The normal and slow paces, and that the pilot behind the menu
+doesn't hurry. That a hurried dive finishes on the same tick. That the button is lit, keeps off the
+focus and lets a second finger tap another button.
 
 **Neither.** That a hold ends when the main mouse button comes up while another stays down, and that
 a long touch on Hurry opens no menu. The test browser can do neither.
 
 ### Gold leads to the pearl
 
-**Proved.** Each point of a forecast is where the dive will be, with no press, with a press now, or
-with one in the middle of the numbered chamber's beat. A course is marked as catching the pearl just
-when the dive has caught it by the course's last point. No course's solid line or number is painted
-gold unless it's so marked, and the advice counts on a catch only for such a course. While the shell
-is off course, each press that's so marked has its chamber's number painted.
+This is about the lines and their numbers. The advice may also name a chamber that only gets you
+closer, and the dial outlines that one in gold too.
+
+**Proved.**
+- Each point of a line is where the dive will be: with no press, with a press now, or with one
+  halfway through the valve's stay in the numbered chamber.
+- A solid line or its number is gold only if that course catches the pearl.
+- The advice is "Press now!" or "On course" only if that course catches the pearl.
+- While the shell is off course, each line that catches the pearl has its chamber's number painted.
 
 **Only tested.** How far ahead the lines run, and where they mark a scrape. That a line which does
 catch the pearl is gold and has its number on it, and the color of the dots and of the pearl's ring.
-The advice's words, and that following it clears the guided reefs.
+The advice's words, which chamber it says to wait for, and that following it clears the guided
+reefs.
+
+**Neither.** That the dial outlines the chamber that the advice names.
 
 ### Rock and stars
 
-**Proved.** Each tick leaves the shell within the room that was found between the roof and the
-floor, if there's any, and a dive with no scrapes has never been stopped by rock. A score's figures
-are the dive's own. Each time that a dive's time is taken back is counted, and the count never
-falls. No star is earned without every pearl and what its own title asks, and the second and third
-need a count of none. Every pearl always earns the first, and an unbroken dive as good as the
-pilot's earns all three. Recording a dive never takes a star or a best score away.
+**Proved.**
+- The shell stays within the room that was found between the roof and the floor, if there's any. A
+  dive with no scrapes has never been stopped by rock.
+- A score has the dive's own figures, and counts every time that it was wound back.
+- No star is earned without every pearl and what its own title asks, and a dive that was wound back
+  earns neither the second nor the third.
+- Every pearl always earns the first star, and an unbroken dive as good as the pilot's earns all
+  three.
+- Recording a dive never takes a star or a best score away.
 
 **Only tested.** Finding that room, which looks at five points on each side of the shell, so that
-its rim can dip a few units into a sharp peak. That a long slide is one scrape. That the page
-records the player's dives each time that they finish, and not the pilot's, and that the browser
-keeps them.
+its rim can dip a few units into a sharp peak. That a long slide is one scrape. That going over par
+doesn't cost the second star, and a scrape doesn't cost the third. That the page records your dive
+each time that it finishes, and never the pilot's, and that the browser keeps the record.
 
 ### What the page shows
 
-**Proved.** The sea's painter is given the shell's own radius. Just before the shell is painted, a
-circle is traced round its middle, with the radius that pearls and rock meet. Unless the painter is
-told that it's behind the menu, it paints the marker just when the next pearl's middle is past the
-camera's right edge, at that edge and at that pearl's depth. When a shell is numbered, each chamber
-gets one number, counting from 1 at the smallest. A line's number is on that line, and is that of
-the chamber to press for it. The forecast's lines are painted before their numbers, and the places
-that are found for two numbers can't overlap unless both are gold.
+**Proved.** These say what is sent to be painted, and not how it looks.
+- The shell in the sea, and the circle round it, have the radius that pearls and rock meet.
+- In a dive, the marker is painted just when the next pearl's middle is past the camera's right
+  edge, at that edge and at that pearl's depth.
+- When a shell is numbered, each chamber gets one number, counting from 1 at the smallest.
+- A line's number is on that line's course, and is that of the chamber to press for it.
+- Numbers are painted after the lines, and two can't overlap unless both are gold.
 
-**Only tested.** That gold numbers keep apart too, that the red line finds room for its number, and
-that no line shows through one. That at 1280 by 800 each of the dial's numbers is at least 13 pixels
-and clear of the valve. That the controls fit, on thirteen screens from 320 by 568 up. That the circle
-is then painted as a ring that can be seen, where the shell is. That the marker can be seen, that
-the camera's edge is the screen's, and that the menu has no marker. That the dial is numbered, that
-the order under it and the advice count the same way, and that a number comes out as the right
-digits. Page tests read back the figures, sample pixels of the dial, the sea and the chart, and read
-the digits 1 to 8 by their shapes. One plays a dive through all nine sizes of shell, and reads its
-rim, its ring, its chambers, the valve's chamber and the lift gauge at each.
+**Only tested,** by reading back the page's text and sampling its pixels.
+- That gold numbers keep apart too, that the red line finds room for its number, and that no line
+  shows through one.
+- That the ring and the marker can be seen, that the camera's edge is the screen's, and that the
+  menu has no marker.
+- That the dial is numbered as the order under it and the advice count, and that the digits 1 to 8
+  come out right. At 1280 by 800, each of its numbers is at least 13 pixels and clear of the valve.
+- The shell's rim, ring, chambers, valve and lift gauge, at all nine sizes.
+- That the controls fit and are clear of each other, on thirteen screens from 320 by 568 up.
 
 ### With the sound off, the page is silent
 
-**Proved.** No event is played while the sound is off, and nothing else sends the speaker a tone.
+**Proved.** No tone is started while the sound is off.
 
-**Only tested.** That a press starts a tone while the sound is on, and the scale. Tests listen at
-the speaker's port, so they don't hear Web Audio itself, and nobody has listened.
+**Only tested.** That a press starts a tone while the sound is on, and the scale. Tests count the
+tones that are asked for, so they don't hear Web Audio itself, and nobody has listened.
 
 A tone that's ringing as the sound is turned off is left to die away, which takes about a second.
 
