@@ -51,3 +51,51 @@ real phone, and didn't listen.
   F, Z and R do nothing. Shift+R does nothing either, though Shift+F hurries.
 - **Should Enter always press the valve?** It does as a dive starts. After a click on the sea it
   does nothing, and after a click on Mute or Pause it works that button. Space always presses.
+
+## 2027-01-09, a second look, at 1d0135c
+
+I looked where the review above didn't, and the code is the same, so its bugs still stand. Outside
+the page, I followed the advice after a missed cue, a late press, a stray press or a late start. In
+Chromium I tried phones on their sides, turning one round, taps as broad as a fingertip, double
+clicks, the help over the pause, Tab, large text, forced colors and a frozen tab. I measured Web
+Audio's output, which didn't clip, and fell silent when muted or paused. The heap stayed under 5 MB
+through half an hour of the menu's own time and 30 uncharted dives. I had no real phone or screen
+reader, and didn't listen.
+
+### Bugs, worst first
+
+1. **After one missed cue, the advice says "Hold steady" until every pearl has gone by.**
+   - Input: in Kelp Gardens, press for the first two cues, at ticks 70 ("Flood 5") and 826
+     ("Drain 7"). Let the third cue pass, at ticks 1232 to 1259, and then do as the advice says.
+   - Right: it names another press, or at least stops telling the player to wait. README.md says
+     that the first two reefs "say when to press". This isn't its limit on a pearl that's out of
+     reach: flooding 9 at tick 2254 and 8 at tick 2282 catches pearl 5. At the first of those, the
+     advice is still to hold steady.
+   - Seen: "Hold steady, and let the valve come round." stays for 26 seconds, from tick 1260 to
+     2810, while the valve comes round six times. The shell floats at the surface past pearls 3, 4
+     and 5, and the dive ends with 2 of 5.
+   - Winding back doesn't always help. With presses at ticks 70, 686 and 826, the advice is the same
+     from pearl 2 on, and again after Z, though presses at 1246 and 1274 would catch pearl 3. In
+     simulation, Glass Lagoon does it for 20 seconds after presses at 98, 238, 322 and 826, which
+     are the first cue taken a beat late and the rest on time.
+
+2. **On a small phone on its side, an uncharted reef's title hides the shell.**
+   - Input: at 568 by 320, dive into Uncharted, press once as soon as it moves ("Drain 7"), and let
+     the shell rise to the surface. In No. 53233 it's there after 10 seconds.
+   - Right: the shell can be seen, since the player has to steer it.
+   - Seen: the whole shell is behind the title's plaque, and can hardly be made out. At 667 by 375,
+     in No. 90928, more than half of it is. At 844 by 390 it's in view. This is like bug 1 of the
+     review above, but on other screens, behind another box, and in a reef that has no advice.
+
+### For the owner to decide
+
+- **Should a tap that just misses the dial be able to throw a dive away?** At 375 by 667, "Back to
+  the start" is about 15 pixels from the dial, and Chromium gives it a fingertip's tap from up to 14
+  pixels away. So a tap at (96, 579), 30 pixels broad, starts over where it would have been a press.
+  No tap that I tried on the dial itself did that.
+- **Should "On to the finish." give way to "Rock ahead!"?** In Kelp Gardens, press at ticks 70, 826,
+  1246, 1302, 1750, 2338 and 2618. The warning goes once the last pearl has passed, and the shell
+  scrapes at tick 2841 under "On to the finish."
+- **Should the row of pearls work with forced colors,** as in Windows' contrast themes? In Rose
+  Arches, at 33 s after the pilot's first four presses, the two caught pearls are invisible, and the
+  missed one looks like the three that are still to come.
