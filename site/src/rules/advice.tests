@@ -1,6 +1,8 @@
 import ./chart { Chart }
-import ./dive { start }
+import ./dive { Fate, start }
+import ./pilot { follow }
 import ./reef { Wall }
+import ./session { Session }
 import ./waters { Waters }
 
 // The advice for a new dive, with a pearl this far from the start.
@@ -56,4 +58,103 @@ test "the words promise a pearl only for the advice that catches one" {
   for advice in [Advice.close_in, :rock_ahead, :hold, :all_done] {
     expect advice.words() != "Press now!" and not advice.words().contains("pearl")
   }
+}
+
+const nothing_to_offer = "No way to the pearl is in sight."
+
+// A dive through a guided reef, with the ticks of the presses that the advice asked for, and what
+// it said each time that it was looked at.
+data Lesson {
+  chart: Chart,
+  dive: Dive = Dive(),
+  presses: List<Int> = [],
+  heard: List<(Int, Advice)> = [],
+}
+
+fn Lesson.new(waters: Waters) -> Lesson { Lesson { chart: Chart.survey(waters, waters.seed) } }
+
+fn Lesson.advice(self) -> Advice {
+  advise(@dive, @chart.reef(), Forecast(@dive, @chart.reef(), @chart.waters.sight))
+}
+
+// Makes the player's own presses before `heeding_from`, and from then on presses in the middle of
+// each beat in which the advice says to.
+fn Lesson.swim(edit self, own: [Int], heeding_from: Int, looking_every: Int = 14) {
+  while not @dive.is_over(@chart.reef()) {
+    if @dive.ticks % looking_every == 0 {
+      advice = @advice()
+      @heard.push((@dive.ticks, advice))
+      if @dive.ticks >= heeding_from
+          and @dive.shell.dwell == 14
+          and advice is :press_now | :close_in {
+        @presses.push(@dive.ticks)
+      }
+    }
+
+    follow(edit @dive, @chart.reef(), if @dive.ticks < heeding_from { own } else { @presses })
+  }
+}
+
+// The most ticks that "Hold steady" can have stayed for, between two looks that saw something else.
+fn Lesson.longest_hold(self) -> Int {
+  var since = -1, longest = 0
+  for (tick, advice) in @heard {
+    longest = max(longest, tick - since - 1)
+    if advice != :hold { since = tick }
+  }
+
+  longest
+}
+
+test "the advice brings back a player who has missed a cue, or pressed too soon" {
+  set_time_limit(120s)
+  (waters, own, heeding_from, least) =
+    each((Waters.kelp, [70, 826][..], 1260, 4), (Waters.lagoon, [2][..], 720, 2))
+  var lesson = Lesson(waters)
+  lesson.swim(own, heeding_from)
+  expect lesson.dive.pearls_caught() >= least
+}
+
+test "the advice catches a third pearl that takes two presses, as the shell heads for the surface" {
+  set_time_limit(120s)
+  (waters, own) = each((Waters.kelp, [70, 686, 826][..]), (Waters.lagoon, [98, 238, 322, 826][..]))
+  var lesson = Lesson(waters)
+  lesson.swim(own, 827)
+  expect lesson.dive.fates[2] == :caught
+}
+
+test "it does so too for a player who lets that pearl go by, and winds back" {
+  set_time_limit(120s)
+  var session = Session(Frozen.of(Chart.survey(:kelp, Waters.kelp.seed)), :player)
+  while not session.dive.has_missed() {
+    if session.dive.ticks is 70 | 686 | 826 { _ = session.press() }
+    tick = session.dive.ticks
+    while session.dive.ticks == tick { _ = session.run(0.01) }
+  }
+
+  expect session.wind_back() and session.dive.fates == [:caught, :caught]
+  var lesson = Lesson { ..Lesson(:kelp), dive: session.dive }
+  lesson.swim([], 0)
+  expect lesson.dive.fates[2] == :caught
+}
+
+test "a player who stops pressing is told when there's no way, and not to hold steady for long" {
+  set_time_limit(120s)
+  var lesson = Lesson(:kelp)
+  lesson.swim([70, 826], 9000)
+  expect lesson.dive.fates == [Fate.caught, :caught, :missed, :missed, :missed]
+  expect lesson.longest_hold() <= 300
+  expect lesson.heard.any(((_, advice)) => advice.words() == nothing_to_offer)
+}
+
+test "followed from the start, the advice asks for these presses, and always has something to offer" {
+  set_time_limit(240s)
+  (waters, presses) = each(
+    (Waters.lagoon, [70, 658, 1274, 1750, 1778][..]),
+    (Waters.kelp, [70, 826, 1246, 1302, 1750, 2338][..]),
+  )
+  var lesson = Lesson(waters)
+  lesson.swim([], 0, looking_every: 1)
+  expect lesson.presses == presses and lesson.dive.pearls_caught() == waters.pearls
+  expect lesson.heard.all(((_, advice)) => advice.words() != nothing_to_offer)
 }
