@@ -24,6 +24,12 @@ pub fn advise(dive: Dive, reef: Reef, forecast: Forecast) -> Advice {
   // A player who is about to catch a pearl is never told to do anything else.
   claim if forecast.unpressed.catches_pearl() { result is :on_course | :all_done }
 
+  // Nobody is told to hold steady once the dotted line has reached the pearl, or if it meets rock.
+  claim if result == :hold and dive.next_pearl(reef) is some(next) {
+    forecast.unpressed.scrape_at is none
+      and every point in forecast.unpressed.points { not (point.x >= next.x) }
+  }
+
   pearl = dive.next_pearl(reef) else return :all_done
   if forecast.unpressed.catches_pearl() { return :on_course }
   if forecast.is_time_to_press() { return :press_now }

@@ -1,8 +1,11 @@
+import random
+import ./body { Body, is_jetting }
 import ./chart { Chart }
 import ./dive { Fate, start }
 import ./pilot { follow }
 import ./reef { Wall }
 import ./session { Session }
+import ./shell { Load }
 import ./waters { Waters }
 
 // The advice for a new dive, with a pearl this far from the start.
@@ -157,4 +160,82 @@ test "followed from the start, the advice asks for these presses, and always has
   lesson.swim([], 0, looking_every: 1)
   expect lesson.presses == presses and lesson.dive.pearls_caught() == waters.pearls
   expect lesson.heard.all(((_, advice)) => advice.words() != nothing_to_offer)
+}
+
+test "whatever a player presses, and whether or not they listen, no hold lasts five seconds" (
+  seed: Int,
+  is_in_kelp: Bool,
+  is_heeded: Bool,
+) {
+  set_time_limit(240s)
+  var rng = random.new(seed), lesson = Lesson(if is_in_kelp { :kelp } else { :lagoon })
+  until = 200 + rng.below(2000)
+  own = List.filled_by(1 + rng.below(12), _ => rng.below(until))
+  lesson.swim(own, if is_heeded { until } else { 9000 })
+  expect lesson.longest_hold() <= 300
+}
+
+// A dive in open water that has grown to this many chambers. The set bits of `flooded` say which
+// are full.
+fn dive_with(chambers: Int, flooded: Int) -> Dive {
+  reef = Reef { pearls: List.filled(chambers - 7, start) }
+  var dive = Dive()
+  while dive.ticks < 28 * (chambers + 1) {
+    is_wanted = (flooded >> dive.shell.valve) & 1 == 1
+    if (dive.shell.fills[dive.shell.valve] == :full) != is_wanted { dive.press() }
+    dive.advance(reef)
+  }
+
+  dive
+}
+
+// A hold ends once the dotted line reaches the pearl, so this bounds it for every dive.
+test "the dotted line of even the slowest shell reaches each guided pearl within five seconds" {
+  set_time_limit(120s)
+  chart = Lesson(each(Waters.all.filter(it => it.is_guided()))).chart
+  for i, pearl in chart.reef().pearls {
+    loads = List.filled_by(1 << (7 + i), flooded => dive_with(7 + i, flooded).shell.load())
+    steepest = loads.max_by(load => load.tilt().abs()) else panic("there are no shells")
+
+    // It sets off from rest, wherever the last pearl could first be touched, at any point of a
+    // pulse.
+    from = if i == 0 { start.x } else { chart.reef().pearls[i - 1].x - 65.0 }
+    for phase in 0..(if i == 0 { 1 } else { 84 }) {
+      var body = Body { position: Vector { x: from }, tilt: steepest.tilt() }, ticks = 0
+      while body.position.x < pearl.x {
+        body.swim(steepest, is_jetting(phase + ticks), 0.0)
+        ticks += 1
+      }
+
+      // The line has a point on every sixth tick.
+      expect ticks + 6 - 60 * chart.waters.sight <= 300
+    }
+  }
+}
+
+type Growth = Int where 0 <= it <= 4
+
+test "the advice gets any shell off the surface, however many presses that takes" (
+  growth: Growth,
+  flooded: u16,
+  beats: u8,
+) {
+  set_time_limit(240s)
+  var dive = dive_with(7 + growth, Int(flooded))
+  caught = List.filled(growth, start)
+  for _ in 0..28 * (50 + Int(beats) % 11) { dive.advance(Reef { pearls: caught }) }
+  if dive.body.position.y > 14.0 { return }
+
+  pearl = Vector { x: dive.body.position.x + 800.0, y: 400.0 }
+  reef = Reef { pearls: caught + [pearl] }
+  while dive.next_pearl(reef) is not none {
+    if dive.shell.dwell == 14
+        and advise(dive, reef, Forecast(dive, reef, 8)) is :press_now | :close_in {
+      dive.press()
+    }
+
+    dive.advance(reef)
+  }
+
+  expect dive.body.position.y > 150.0
 }
