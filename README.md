@@ -74,6 +74,24 @@ room, and a thin white line that has none goes without.
   takes no presses then. It also stands still for a second at the finish, before the results show.
 - The dial's numbers and water can be read in every chamber, wherever the valve is.
 
+### The advice
+
+In Glass Lagoon and Kelp Gardens, the advice gives the first of these that applies.
+
+1. That you're on course, or which press would catch the pearl.
+2. Which press would get you at least 45 units closer.
+3. "Rock ahead!", if the dotted line meets rock.
+4. The way down, if the dotted line passes over the pearl and ends at the surface. It tries making
+   every press that sinks the shell at least 8 units a second faster, as the valve comes to it. If
+   that passes the pearl at least 45 units deeper, it names the first press, and then the next.
+5. "No way to the pearl is in sight.", if the dotted line reaches the pearl.
+6. "Hold steady", which never lasts more than five seconds of the dive.
+
+**It doesn't find every catch.** Except for the way down, it tries one press at a time, in the
+valve's chamber and the next six. So it misses a catch that takes two presses in open water or on
+the floor, or finer timing than the middle of a beat, and it may find a way just after saying that
+none is in sight. The way down only gets you closer, and promises no catch.
+
 ### Hurrying
 
 While you hold F, or the Hurry button with a finger or the main mouse button, a dive runs at four
@@ -222,12 +240,15 @@ closer, and the dial outlines that one in gold too.
   halfway through the valve's stay in the numbered chamber.
 - A solid line or its number is gold only if that course catches the pearl.
 - The advice is "Press now!" or "On course" only if that course catches the pearl.
+- It's "Hold steady" only if the dotted line stops short of the pearl, and "No way" only if the line
+  reaches it. It's neither if the line is marked with a scrape.
 - While the shell is off course, each line that catches the pearl has its chamber's number painted.
 
 **Only tested.** How far ahead the lines run, and where they mark a scrape. That a line which does
 catch the pearl is gold and has its number on it, and the color of the dots and of the pearl's ring.
 The advice's words, which chamber it says to wait for, and that following it clears the guided
-reefs.
+reefs and gets any shell off the surface. That the dotted line reaches each of their pearls within
+five seconds, which is what ends "Hold steady".
 
 **Neither.** That the dial outlines the chamber that the advice names.
 

@@ -36,6 +36,21 @@ test "a wrong press is met with advice to undo it, and only the first reef slows
   expect order(tab) == later
 }
 
+test "a player who floats up is told that the pearl is lost, and then how to dive for the next" {
+  set_time_limit(120s)
+  tab = dive_into("Glass Lagoon")
+  tab.resize(320, 200)
+  tab.press("space")
+  while tab.count(css(".hud .pearl.missed")) == 0 {
+    wait(500ms)
+    if tab.is_visible("No way to the pearl is in sight.") { break }
+  }
+
+  expect tab.count(css(".hud .pearl.missed")) == 0
+  while tab.count(css(".hud .pearl.missed")) == 0 { wait(500ms) }
+  expect tab.texts(css(".message p")) == ["Wait for the valve to reach chamber 7…"]
+}
+
 test "no other key presses the valve" {
   tab = dive_into("Rose Arches")
   for key in ["a", "m", "up", "down", "left", "right", "shift", "7", "tab"] { tab.press(key) }

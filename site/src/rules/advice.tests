@@ -5,7 +5,6 @@ import ./dive { Fate, start }
 import ./pilot { follow }
 import ./reef { Wall }
 import ./session { Session }
-import ./shell { Load }
 import ./waters { Waters }
 
 // The advice for a new dive, with a pearl this far from the start.
@@ -27,6 +26,10 @@ test "the advice follows from where the pearl is" {
   expect advice_for(600.0, -370.0) == :close_in
   expect advice_for(900.0, 20.0) == :hold
   expect advice_for(900.0, 20.0, floor: start.y + 46.0) == :rock_ahead
+
+  // This one is too near and too deep for any press.
+  expect advice_for(20.0, 300.0) == :no_way
+  expect advice_for(20.0, 300.0, floor: start.y + 46.0) == :rock_ahead
 }
 
 test "there's nothing to aim for after the last pearl" {
@@ -58,12 +61,11 @@ test "the words promise a pearl only for the advice that catches one" {
   expect Advice.press_now.words() == "Press now!"
   expect Advice.on_course.words() == "On course for the pearl. Leave the valve alone."
   expect Advice.wait_for(3).words() == "Wait for the valve to reach chamber 3…"
+  expect Advice.no_way.words() == "No way to the pearl is in sight."
   for advice in [Advice.close_in, :rock_ahead, :hold, :all_done] {
     expect advice.words() != "Press now!" and not advice.words().contains("pearl")
   }
 }
-
-const nothing_to_offer = "No way to the pearl is in sight."
 
 // A dive through a guided reef, with the ticks of the presses that the advice asked for, and what
 // it said each time that it was looked at.
@@ -147,7 +149,7 @@ test "a player who stops pressing is told when there's no way, and not to hold s
   lesson.swim([70, 826], 9000)
   expect lesson.dive.fates == [Fate.caught, :caught, :missed, :missed, :missed]
   expect lesson.longest_hold() <= 300
-  expect lesson.heard.any(((_, advice)) => advice.words() == nothing_to_offer)
+  expect lesson.heard.any(((_, advice)) => advice == :no_way)
 }
 
 test "followed from the start, the advice asks for these presses, and always has something to offer" {
@@ -159,7 +161,7 @@ test "followed from the start, the advice asks for these presses, and always has
   var lesson = Lesson(waters)
   lesson.swim([], 0, looking_every: 1)
   expect lesson.presses == presses and lesson.dive.pearls_caught() == waters.pearls
-  expect lesson.heard.all(((_, advice)) => advice.words() != nothing_to_offer)
+  expect lesson.heard.all(((_, advice)) => advice != :no_way)
 }
 
 test "whatever a player presses, and whether or not they listen, no hold lasts five seconds" (
@@ -238,4 +240,15 @@ test "the advice gets any shell off the surface, however many presses that takes
   }
 
   expect dive.body.position.y > 150.0
+}
+
+test "a shell that's sinking past a pearl isn't told to wait for a press that comes too late" {
+  var dive = dive_with(7, each(0..128))
+  for _ in 0..84 {
+    dive.advance(Reef {})
+    reef = Reef { pearls: [dive.body.position + Vector { x: -1.0, y: 300.0 }] }
+    if dive.shell.dwell == 0 {
+      expect advise(dive, reef, Forecast(dive, reef, 8)) == :no_way
+    }
+  }
 }

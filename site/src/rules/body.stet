@@ -32,6 +32,13 @@ pub fn Body.swim(edit self, load: Load, is_pushed: Bool, current: F64) {
   @position += @velocity * tick
 }
 
+// How fast a body with this load comes to sink in still water, on average over a pulse. It's
+// negative for one that rises.
+pub fn sinking_speed(load: Load) -> F64 {
+  jet = thrust * F64(jet_ticks) / F64(ticks_per_pulse)
+  (jet * load.tilt().sin() - full_lift * load.lift()) / drag
+}
+
 // Stops the body at a depth that it can't pass. It slides on, so it's never stuck.
 pub fn Body.stop_at(edit self, depth: F64) {
   is_moving_in = (@position.y - depth) * @velocity.y > 0.0
