@@ -1,5 +1,5 @@
 import browser
-import ./game
+import ./game { Atlas, RandomAtlas }
 import ./hud { Hud }
 import ./instruments { Instruments }
 import ./keys
@@ -12,6 +12,7 @@ import ./settings
 import ./sound { Speaker, WebAudio }
 
 with Speaker = WebAudio {}
+with Atlas = RandomAtlas {}
 
 // However long a frame stalls, no one run of the dive carries the valve past a chamber.
 claim before Session.run(_, seconds) { not (seconds > short_frame) }

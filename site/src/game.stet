@@ -70,8 +70,19 @@ pub fn pose() -> Pose {
 
 fn usual_chart(waters: Waters) -> Frozen<Chart> { Frozen.of(Chart.survey(waters, waters.seed)) }
 
+// This is a port so that a test can choose its uncharted reef.
+pub port Atlas {
+  pick_reef() -> Int
+}
+
+pub data RandomAtlas {}
+
+pub RandomAtlas is Atlas {
+  fn pick_reef(self) -> Int { 1 + Random.below(uncharted_reefs) }
+}
+
 pub fn dive_into(waters: Waters) {
-  seed = if waters == :uncharted { 1 + Random.below(uncharted_reefs) } else { waters.seed }
+  seed = if waters == :uncharted { Atlas.pick_reef() } else { waters.seed }
   begin(Frozen.of(Chart.survey(waters, seed)), :player)
 }
 

@@ -1,5 +1,6 @@
 // Steps that the page tests share.
 import test_tabs { BrowserTab, css, open_tab, wait }
+import ./game { Atlas }
 import ./rules/reef { Reef }
 import ./rules/vector { Vector }
 
@@ -11,6 +12,13 @@ pub fn dive_into(title: Str) -> BrowserTab {
   tab.click("Dive into {title}")
   wait(1400ms)
   tab
+}
+
+// Makes Uncharted the reef with this number.
+pub data FixedAtlas { number: Int }
+
+pub FixedAtlas is Atlas {
+  fn pick_reef(self) -> Int { @number }
 }
 
 // What a press would do now, such as "Flood 6".

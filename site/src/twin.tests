@@ -20,9 +20,14 @@ pub type Twin {
   lead: Duration = 0ms,
 }
 
-// The grotto has all eight pearls, dark water, and no guide to change the pace.
-pub fn Twin.new(waters: Waters = :grotto, screen: (Int, Int) = (1280, 800)) -> Twin {
-  session = Session(Frozen.of(Chart.survey(waters, waters.seed)), :player)
+// The grotto has all eight pearls, dark water, and no guide to change the pace. An uncharted reef
+// needs its `number`, and a FixedAtlas that gives the page the same one.
+pub fn Twin.new(
+  waters: Waters = :grotto,
+  screen: (Int, Int) = (1280, 800),
+  number: Int? = none,
+) -> Twin {
+  session = Session(Frozen.of(Chart.survey(waters, number else waters.seed)), :player)
   var twin = Twin { tab: dive_into(waters.title), session, scenery: Scenery(session), screen }
   twin.tab.resize(320, 200)
 
@@ -34,7 +39,8 @@ pub fn Twin.new(waters: Waters = :grotto, screen: (Int, Int) = (1280, 800)) -> T
 }
 
 pub fn Twin.run_frame(edit self, length: Duration = 100ms) {
-  seconds = F64(length.ms()) / 1000.0
+  is_coached = @session.chart.waters == :lagoon and @is_urged()
+  seconds = F64(length.ms()) / 1000.0 * if is_coached { 0.3 } else { 1.0 }
   for event in @session.run(seconds) { @scenery.notice(event, @session) }
   @scenery.run(seconds, @session)
   @lead += length
@@ -123,9 +129,10 @@ pub fn Twin.forecast(self) -> Forecast {
 // This is true on one frame of each beat.
 pub fn Twin.is_mid_beat(self) -> Bool { 12 <= @session.dive.shell.dwell < 18 }
 
-pub fn Twin.is_time_to_press(self) -> Bool {
-  @is_mid_beat()
-    and advise(@session.dive, @session.chart.reef(), @forecast()) is :press_now | :close_in
+pub fn Twin.is_time_to_press(self) -> Bool { @is_mid_beat() and @is_urged() }
+
+fn Twin.is_urged(self) -> Bool {
+  advise(@session.dive, @session.chart.reef(), @forecast()) is :press_now | :close_in
 }
 
 pub fn Twin.is_growing(self) -> Bool { @scenery.newness > 0.0 }
