@@ -1,0 +1,97 @@
+// The shell stays in plain view, whatever is written over the sea.
+import test_tabs { BoundingBox, BrowserTab, css }
+import ./game { Atlas }
+import ./paint/camera { Camera }
+import ./paint/numbers { place_numbers }
+import ./playing { FixedAtlas }
+import ./rules/vector { Vector }
+import ./twin { Twin }
+
+with test_tabs
+
+// The square round a circle of the sea.
+fn square(camera: Camera, center: Vector, radius: F64) -> BoundingBox {
+  corner = camera.on_screen(center - Vector { x: radius, y: radius })
+  side = 2.0 * radius * camera.scale
+  BoundingBox { x: corner.x, y: corner.y, width: side, height: side }
+}
+
+// Everything that a dive puts over the sea.
+fn covers(tab: BrowserTab) -> List<BoundingBox> {
+  tab.bounding_boxes(css(".hud > *, .back, .hurry, .instruments > *, .message p"))
+}
+
+fn is_in_view(box: BoundingBox, screen: BoundingBox, boxes: [BoundingBox]) -> Bool {
+  0.0 <= box.x <= screen.width - box.width
+    and 0.0 <= box.y <= screen.height - box.height
+    and not boxes.any(other => other.overlaps(box))
+}
+
+// The ring's stroke reaches up to 3 units past its radius.
+fn expect_ring_in_view(twin: Twin) {
+  (center, radius) = (twin.session.position(), twin.session.dive.radius())
+  ring = square(twin.camera(), center, radius + 3.0)
+  expect is_in_view(ring, twin.tab.bounding_box(css("#sea")), covers(twin.tab))
+
+  // The page has the shell there too, since its stripes are far redder than any water or sky.
+  expect List.filled_by(12, i => Vector.at_angle(F64(i) * 0.2) * (0.8 * radius)).any(offset => {
+    color = twin.in_sea(center + offset)
+    color.r > color.b + 90
+  })
+}
+
+// Drains the largest chamber on the dive's first tick.
+fn press_at_once(edit twin: Twin) {
+  twin.tab.press("r")
+  twin.start_over()
+  twin.wait_until_moving()
+  twin.press()
+}
+
+test "on an upright phone, the advice is clear of a floating shell, its lines and their numbers" {
+  set_time_limit(240s)
+  var twin = Twin(:lagoon, each((320, 568), (375, 667), (390, 844)))
+  press_at_once(edit twin)
+  for _ in 0..120 { twin.run_frame() }
+  expect twin.session.dive.body.position.y < 44.0
+  twin.look(it => {
+    expect_ring_in_view(it)
+    (advice, camera, forecast) =
+      (it.tab.bounding_box(css(".message p")), it.camera(), it.forecast())
+    for point in forecast.unpressed.shown() + forecast.pressed.shown() {
+      expect not advice.overlaps(square(camera, point, 4.0))
+    }
+
+    for number in place_numbers(forecast, 1, 1.6) {
+      expect not advice.overlaps(square(camera, number.place.center, number.place.radius))
+    }
+
+    others = covers(it.tab).filter(box => box != advice)
+    expect is_in_view(advice, it.tab.bounding_box(css("#sea")), others)
+  })
+}
+
+test "on a phone on its side, the shell rises as far as it can and the title never hides it"
+    with Atlas = FixedAtlas { number: 53_233 } {
+  set_time_limit(240s)
+  var twin = Twin(:uncharted, each((568, 320), (667, 375)), number: 53_233)
+  press_at_once(edit twin)
+  for _ in 0..12 {
+    for _ in 0..9 { twin.run_frame() }
+    twin.look(it => expect_ring_in_view(it))
+  }
+
+  expect twin.session.dive.body.position.y == 14.0
+  twin.look(it => {
+    expect it.tab.texts(css("h1")) == ["Uncharted No. 53233"]
+    expect not it.tab.overflows_horizontally(css(".plaque, h1, .pearls"))
+    boxes = covers(it.tab)
+    for plaque in it.tab.bounding_boxes(css(".plaque")) {
+      expect is_in_view(
+        plaque,
+        it.tab.bounding_box(css("#sea")),
+        boxes.filter(box => box != plaque),
+      )
+    }
+  })
+}
