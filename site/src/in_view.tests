@@ -1,9 +1,11 @@
 // The shell stays in plain view, whatever is written over the sea.
+import random
 import test_tabs { BoundingBox, BrowserTab, css }
 import ./game { Atlas }
+import ./layout { screens }
 import ./paint/camera { Camera }
 import ./paint/numbers { place_numbers }
-import ./playing { FixedAtlas }
+import ./playing { FixedAtlas, dive_into }
 import ./rules/vector { Vector }
 import ./twin { Twin }
 
@@ -94,4 +96,50 @@ test "on a phone on its side, the shell rises as far as it can and the title nev
       )
     }
   })
+}
+
+// Tries the shell at every depth, with its pearl at either extreme. The camera's focus leads it by
+// 45 units when it stands still, and falls up to 20 behind at the end of a pulse.
+fn is_any_shell_hidden(tab: BrowserTab) -> Bool {
+  (screen, boxes) = (tab.bounding_box(css("#sea")), covers(tab))
+  for depth in 14..=874 by 20 {
+    for (radius, lead) in [(44.0, 45.0), (60.0, 45.0), (44.0, -20.0), (60.0, -20.0)] {
+      for pearl in [90.0, 670.0] {
+        shell = Vector { x: 2000.0, y: F64(depth) }
+        focus = Vector { x: shell.x + lead, y: (shell.y + pearl) / 2.0 }
+        camera = Camera(Vector { x: screen.width, y: screen.height }, focus)
+        if not is_in_view(square(camera, shell, radius + 3.0), screen, boxes) { return true }
+      }
+    }
+  }
+
+  false
+}
+
+test "on any screen, nothing covers a shell of any size at any depth"
+    with Atlas = FixedAtlas { number: 88_888 } {
+  set_time_limit(240s)
+
+  // This has the longest title, wide counts and the longest message.
+  tab = dive_into("Uncharted")
+  tab.resize(320, 200)
+  for _ in 0..20 { tab.press("space") }
+  tab.press("escape")
+  tab.click("Resume")
+
+  // Most of the drawn screens are small, since that's where there's little room.
+  var rng = random.new(1), sizes = screens.map(it => it)
+  for _ in 0..40 {
+    short = 320 + rng.below(1 + rng.below(1200))
+    long = max(short, 568) + rng.below(1 + rng.below(1400))
+    sizes.extend([(short, long), (long, short)])
+  }
+
+  var hiding = List<(Int, Int)>()
+  for (width, height) in sizes {
+    tab.resize(width, height)
+    if is_any_shell_hidden(tab) { hiding.push((width, height)) }
+  }
+
+  expect hiding == []
 }

@@ -43,7 +43,7 @@ test "the dial is in the middle of a small phone's screen" {
 }
 
 // From the smallest up, both ways round, and on each side of the widths where the layout changes.
-const screens = [
+pub const screens = [
   (320, 568),
   (320, 800),
   (360, 740),
