@@ -46,6 +46,12 @@ It's written in Stet, whose pages are experimental. It has been tried only in Ch
   grows with the shell, and the dial has none. It lies behind the shell, so it hides no chamber, and
   the animal covers it at the stern. Rock is painted with its corners rounded, so at a sharp peak a
   scrape can still come with 2 or 3 units of water showing.
+- **Nothing covers the shell in a dive,** on any screen from 320 by 568 up, either way round. The
+  camera keeps its ring in a lane that no box, button or dial enters. On a wide screen the lane runs
+  from top to bottom, so up to 900 pixels wide the title wraps and the gauges are stacked. On an
+  upright one it's between the advice and the dial, and if the whole depth doesn't fit there, the
+  sea slides up and down. Lines and pearls can still pass behind a box, as they do behind the counts
+  when the shell floats on a wide screen.
 - **A pearl that's out of sight is marked.** While the next pearl's middle is past the right edge of
   the screen, two chevrons at that edge show its depth. They show in the player's dive and the
   pilot's, from "Get ready" on, but not behind the menu.
@@ -273,6 +279,7 @@ each time that it finishes, and never the pilot's, and that the browser keeps th
 
 **Proved.** These say what is sent to be painted, and not how it looks.
 - The shell in the sea, and the circle round it, have the radius that pearls and rock meet.
+- The camera has that whole ring inside the lane that it's given, if the ring fits.
 - In a dive, the marker is painted just when the next pearl's middle is past the camera's right
   edge, at that edge and at that pearl's depth.
 - When a shell is numbered, each chamber gets one number, counting from 1 at the smallest.
@@ -287,6 +294,8 @@ each time that it finishes, and never the pilot's, and that the browser keeps th
 - That the dial is numbered as the order under it and the advice count, and that the digits 1 to 8
   come out right. At 1280 by 800, each of its numbers is at least 13 pixels and clear of the valve.
 - The shell's rim, ring, chambers, valve and lift gauge, at all nine sizes.
+- That the lane is wide enough and clear of every box, on 93 screens. That on an upright phone the
+  advice is also clear of a floating shell's lines and numbers.
 - That the controls fit and are clear of each other, on thirteen screens from 320 by 568 up.
 
 ### With the sound off, the page is silent

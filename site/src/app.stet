@@ -1,4 +1,5 @@
 import browser
+import page
 import ./game { Atlas, RandomAtlas }
 import ./hud { Hud }
 import ./instruments { Instruments }
@@ -63,7 +64,17 @@ view Page() {
 fn paint_sea(canvas: HTMLCanvasElement) {
   pen = canvas.get_context("2d") else return
   loop {
-    paint_scene(pen, game.session, game.forecast, game.scenery, game.pose(), game.phase == :menu)
+    // The menu has no lane, so the pilot behind it has the whole sea.
+    lane = page.rect("#lane") else page.rect("#sea") else return
+    paint_scene(
+      pen,
+      lane,
+      game.session,
+      game.forecast,
+      game.scenery,
+      game.pose(),
+      game.phase == :menu,
+    )
     _ = await Window.next_frame()
   }
 }

@@ -1,7 +1,9 @@
 /* A press goes through all of this to the sea, except on a button. */
-.hud, .message { position: absolute; pointer-events: none }
+.hud, .message, #lane { pointer-events: none }
 
-.hud { inset: 14px 16px auto; display: flex; align-items: start; gap: 8px }
+#lane { position: absolute; inset: 0 calc(100% - var(--lane-right)) 0 var(--lane-left) }
+
+.hud { position: relative; margin: 14px 16px 0; display: flex; align-items: start; gap: 8px }
 
 /* The title gives way, so that the buttons always fit. */
 .plaque {
@@ -75,7 +77,7 @@ dd small { font-size: 0.75rem; font-weight: 400 }
 .back.urgent, .hurry[aria-pressed="true"] { border-color: #4a2a12; background: var(--gold); color: var(--ink); box-shadow: 0 0 22px #ffe07a99 }
 .back:focus-visible { outline: 2px solid var(--cream); outline-offset: 2px }
 
-.message { inset: auto 136px 20px calc(var(--dial) + 90px); display: grid; justify-items: center }
+.message { position: absolute; inset: auto 136px 20px var(--lane-right); display: grid; justify-items: center }
 
 .message p {
   margin: 0;
@@ -89,25 +91,28 @@ dd small { font-size: 0.75rem; font-weight: 400 }
 
 .message .urgent { background: var(--gold); color: var(--ink); font-weight: 800 }
 
-@media (min-width: 1100px) {
-  .message { right: calc(var(--dial) + 90px) }
+@media (min-width: 1800px) {
+  .message { right: var(--lane-right) }
 }
 
 @media (max-width: 900px) {
   .message { right: 108px }
 }
 
-/* The gauges are wider than a small dial. */
-@media (min-height: 481px) {
-  .message { left: max(var(--dial) + 90px, 244px) }
+@media (orientation: landscape) {
+  .title { max-width: calc(var(--lane-left) - 16px) }
 }
 
-@media (max-width: 560px) {
-  .hud { inset: 10px 8px auto; gap: 5px }
-  .plaque { padding: 6px 10px }
+@media (max-width: 560px), (max-width: 900px) and (orientation: landscape) {
+  .title { padding: 6px 10px }
   h1 { font-size: 0.85rem }
   .pearls { gap: 3px }
   .pearl { width: 11px; height: 11px }
+}
+
+@media (max-width: 560px) {
+  .hud { margin: 10px 8px 0; gap: 5px }
+  .plaque { padding: 6px 10px }
   .counts { gap: 10px }
   .sound { display: none }
 }
@@ -130,8 +135,13 @@ dd small { font-size: 0.75rem; font-weight: 400 }
   .back { left: 6px }
   .hurry { right: 6px }
 
-  /* This leaves the right edge to the marker of a shallow pearl. */
-  .message { inset: 80px 24px auto }
+  /* The message keeps room for two lines, so that the sea doesn't jump as its words change. It
+     leaves the right edge to the marker of a shallow pearl. */
+  .message { position: relative; inset: auto; align-items: start; min-height: calc(2.4 * 0.9rem + 14px); margin: 4px 24px 0 }
+  .message p { line-height: 1.2 }
+
+  /* The lane is what's left between the message and the instruments. */
+  #lane { position: relative; inset: auto; flex: 1 }
 }
 
 @media (max-width: 700px), (orientation: portrait) {

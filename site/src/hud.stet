@@ -9,7 +9,7 @@ live score = game.session.score()
 
 pub view Hud() {
   <header class="hud">
-    <div class="plaque">
+    <div class="plaque title">
       <h1>{game.session.chart.title()}</h1>
       <div class="pearls" role="img" aria-label="{@score.pearls} of {@score.out_of} pearls">
         for i in 0..@score.out_of {
@@ -60,6 +60,9 @@ pub view Hud() {
       <p>"The pilot is swimming the route that the pearls were laid on."</p>
     }
   </div>
+
+  // Nothing is laid out over this, and the camera keeps the shell inside it.
+  <div id="lane"></div>
 }
 
 // It never takes the focus, since the keyboard has F. A long touch mustn't open a menu.

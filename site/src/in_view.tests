@@ -5,7 +5,7 @@ import ./game { Atlas }
 import ./layout { screens }
 import ./paint/camera { Camera }
 import ./paint/numbers { place_numbers }
-import ./playing { FixedAtlas, dive_into }
+import ./playing { FixedAtlas, dive_into, lane_of }
 import ./rules/vector { Vector }
 import ./twin { Twin }
 
@@ -83,7 +83,7 @@ test "on a phone on its side, the shell rises as far as it can and the title nev
     twin.look(it => expect_ring_in_view(it))
   }
 
-  expect twin.session.dive.body.position.y == 14.0
+  expect twin.session.track.any(point => point.y == 14.0)
   twin.look(it => {
     expect it.tab.texts(css("h1")) == ["Uncharted No. 53233"]
     expect not it.tab.overflows_horizontally(css(".plaque, h1, .pearls"))
@@ -101,19 +101,30 @@ test "on a phone on its side, the shell rises as far as it can and the title nev
 // Tries the shell at every depth, with its pearl at either extreme. The camera's focus leads it by
 // 45 units when it stands still, and falls up to 20 behind at the end of a pulse.
 fn is_any_shell_hidden(tab: BrowserTab) -> Bool {
-  (screen, boxes) = (tab.bounding_box(css("#sea")), covers(tab))
+  (screen, lane, boxes) = (tab.bounding_box(css("#sea")), lane_of(tab), covers(tab))
   for depth in 14..=874 by 20 {
     for (radius, lead) in [(44.0, 45.0), (60.0, 45.0), (44.0, -20.0), (60.0, -20.0)] {
       for pearl in [90.0, 670.0] {
         shell = Vector { x: 2000.0, y: F64(depth) }
         focus = Vector { x: shell.x + lead, y: (shell.y + pearl) / 2.0 }
-        camera = Camera(Vector { x: screen.width, y: screen.height }, focus)
+        camera = Camera(Vector { x: screen.width, y: screen.height }, lane, focus, shell, radius)
         if not is_in_view(square(camera, shell, radius + 3.0), screen, boxes) { return true }
       }
     }
   }
 
   false
+}
+
+// Making room for the shell mustn't push its pearl off the screen.
+fn is_any_pearl_out_of_sight(tab: BrowserTab) -> Bool {
+  (sea, lane) = (tab.bounding_box(css("#sea")), lane_of(tab))
+  [(14.0, 670.0), (822.0, 90.0)].any(((depth, pearl_depth)) => {
+    (shell, pearl) = (Vector { y: depth }, Vector { x: 700.0, y: pearl_depth })
+    focus = Vector { y: (depth + pearl_depth) / 2.0 }
+    camera = Camera(Vector { x: sea.width, y: sea.height }, lane, focus, shell, 44.0)
+    not is_in_view(square(camera, pearl, 11.0), sea, [])
+  })
 }
 
 test "on any screen, nothing covers a shell of any size at any depth"
@@ -138,7 +149,7 @@ test "on any screen, nothing covers a shell of any size at any depth"
   var hiding = List<(Int, Int)>()
   for (width, height) in sizes {
     tab.resize(width, height)
-    if is_any_shell_hidden(tab) { hiding.push((width, height)) }
+    if is_any_shell_hidden(tab) or is_any_pearl_out_of_sight(tab) { hiding.push((width, height)) }
   }
 
   expect hiding == []

@@ -57,7 +57,12 @@ dt { color: var(--brass); font-size: 0.75rem }
 dd { margin: 0; font-size: 0.85rem; font-weight: 700; font-variant-numeric: tabular-nums }
 
 @media (orientation: portrait) {
-  .instruments { left: 50%; translate: -50% }
+  .instruments { position: relative; inset: auto; align-self: center; margin: 6px 0 10px }
+}
+
+/* Side by side, they'd reach into the shell's lane. */
+@media (max-width: 900px) and (orientation: landscape) {
+  .gauges { flex-direction: column }
 }
 
 @media (max-height: 480px) and (orientation: landscape) {

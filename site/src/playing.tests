@@ -1,8 +1,14 @@
 // Steps that the page tests share.
+import page { Rect }
 import test_tabs { BrowserTab, css, open_tab, wait }
 import ./game { Atlas }
+import ./paint/camera { Camera }
+import ./rules/chart { Chart }
 import ./rules/reef { Reef }
+import ./rules/session { Session }
 import ./rules/vector { Vector }
+import ./rules/waters { Waters }
+import ./scenery { Scenery }
 
 // Opens a reef, and waits until its dive has just begun. The frames are few, so tests are quick.
 pub fn dive_into(title: Str) -> BrowserTab {
@@ -51,6 +57,20 @@ pub fn follow_the_advice(tab: BrowserTab) -> Int {
   }
 
   panic("the dive didn't end")
+}
+
+// The part of the screen that the page keeps the shell in.
+pub fn lane_of(tab: BrowserTab) -> Rect {
+  box = tab.bounding_box(css("#lane"))
+  Rect { x: box.x, y: box.y, width: box.width, height: box.height }
+}
+
+// What the page shows of a reef with its usual seed, before the dive has begun.
+pub fn first_camera(tab: BrowserTab, waters: Waters) -> Camera {
+  session = Session(Frozen.of(Chart.survey(waters, waters.seed)), :player)
+  sea = tab.bounding_box(css("#sea"))
+  screen = Vector { x: sea.width, y: sea.height }
+  Camera(screen, lane_of(tab), Scenery(session).focus, session.position(), session.dive.radius())
 }
 
 // A pixel's color, written as "#rrggbb".

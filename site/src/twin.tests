@@ -1,7 +1,8 @@
 // A dive on the page, and the same dive in the test, which then knows what the page should show.
+import page { Rect }
 import test_tabs { BrowserTab, TestColor, css, wait }
 import ./paint/camera { Camera }
-import ./playing { dive_into, order }
+import ./playing { dive_into, lane_of, order }
 import ./rules/advice { advise }
 import ./rules/chart { Chart }
 import ./rules/forecast { Forecast }
@@ -16,6 +17,7 @@ pub type Twin {
   scenery: Scenery,
   // The size of the window that it's looked at in.
   screen: (Int, Int),
+  lane: Rect,
   // How far the page is behind. One long wait is much quicker than many short ones.
   lead: Duration = 0ms,
 }
@@ -28,7 +30,9 @@ pub fn Twin.new(
   number: Int? = none,
 ) -> Twin {
   session = Session(Frozen.of(Chart.survey(waters, number else waters.seed)), :player)
-  var twin = Twin { tab: dive_into(waters.title), session, scenery: Scenery(session), screen }
+  tab = dive_into(waters.title)
+  tab.resize(screen.0, screen.1)
+  var twin = Twin { tab, session, scenery: Scenery(session), screen, lane: lane_of(tab) }
   twin.tab.resize(320, 200)
 
   // The two are set in step by the frame on which the valve first moves.
@@ -138,7 +142,8 @@ fn Twin.is_urged(self) -> Bool {
 pub fn Twin.is_growing(self) -> Bool { @scenery.newness > 0.0 }
 
 pub fn Twin.camera(self) -> Camera {
-  Camera(Vector { x: F64(@screen.0), y: F64(@screen.1) }, @scenery.focus)
+  screen = Vector { x: F64(@screen.0), y: F64(@screen.1) }
+  Camera(screen, @lane, @scenery.focus, @session.position(), @session.dive.radius())
 }
 
 pub fn Twin.in_sea(self, point: Vector) -> TestColor {

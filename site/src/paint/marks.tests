@@ -1,5 +1,5 @@
 import test_tabs { BoundingBox, BrowserTab, css, open_tab, wait }
-import ../playing { color_at }
+import ../playing { color_at, lane_of }
 import ../twin { Twin }
 
 with test_tabs
@@ -38,10 +38,10 @@ test "on an upright phone, the first pearl is marked at the edge until it's in s
   tab = open_on(390, 800)
   tab.click("Dive into Rose Arches")
   wait(200ms)
-  expect marker(tab) is some(y) and y.is_near(221.0, 1.5)
-  expect not has_pearl(tab, 221.0)
+  expect marker(tab) is some(y) and y.is_near(264.0, 1.5)
+  expect not has_pearl(tab, 264.0)
   wait(5s)
-  expect has_pearl(tab, 221.0) and marker(tab) is none
+  expect has_pearl(tab, 264.0) and marker(tab) is none
 }
 
 test "on a laptop, the first pearl is in sight from the start, and isn't marked" {
@@ -103,15 +103,14 @@ test "on an upright phone, nothing covers the marker at any depth that a pearl c
   (width, height) = each((320, 568), (360, 640), (390, 800))
   tab = open_on(width, height)
   tab.click("Dive into Rose Arches")
-  camera = Camera(Vector { x: F64(width), y: F64(height) }, Vector {})
-  (top, bottom) = (camera.on_screen(Vector { y: 90.0 }).y, camera.on_screen(Vector { y: 670.0 }).y)
-  lane = BoundingBox {
-    x: F64(width) - 23.0,
-    y: top - 12.0,
-    width: 23.0,
-    height: bottom - top + 24.0,
-  }
-
+  (screen, lane) = (Vector { x: F64(width), y: F64(height) }, lane_of(tab))
   covers = tab.bounding_boxes(css(".hud > *, .message p, .instruments, .hurry"))
-  expect not covers.any(box => box.overlaps(lane))
+  for shell in [Vector { y: 14.0 }, Vector { y: 400.0 }, Vector { y: 822.0 }] {
+    for depth in 90..=670 by 10 {
+      pearl = Vector { y: F64(depth) }
+      y = Camera(screen, lane, (shell + pearl) / 2.0, shell, 44.0).on_screen(pearl).y
+      mark = BoundingBox { x: screen.x - 23.0, y: y - 12.0, width: 23.0, height: 24.0 }
+      expect 12.0 < y < screen.y - 12.0 and not covers.any(box => box.overlaps(mark))
+    }
+  }
 }

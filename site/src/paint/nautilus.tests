@@ -1,11 +1,11 @@
 import test_tabs { BrowserTab, TestColor, css, open_tab, wait }
-import ../playing { counts }
+import ../game { Atlas }
+import ../playing { FixedAtlas, counts, first_camera }
 import ../rules/dive { start }
 import ../rules/shell { Fill }
 import ../rules/spiral { Chamber, chambers }
 import ../rules/waters { Waters }
 import ../twin { Twin }
-import ./camera { Camera }
 import ./digits { digit_at }
 
 with test_tabs
@@ -160,7 +160,8 @@ fn brightness(tab: BrowserTab, pixel: Vector) -> Int {
   (color.r + 2 * color.g + color.b) / 4
 }
 
-test "on a phone, the ring stands out from the water of every reef" {
+test "on a phone, the ring stands out from the water of every reef"
+    with Atlas = FixedAtlas { number: Waters.uncharted.seed } {
   set_time_limit(120s)
   waters = Waters.all[each(0..Waters.all.size)]
   tab = open_tab("/")
@@ -169,8 +170,7 @@ test "on a phone, the ring stands out from the water of every reef" {
   tab.click("Dive into {waters.title}")
   wait(200ms)
 
-  // A screen this tall shows every depth, so only the camera's place along the reef matters.
-  camera = Camera(Vector { x: 320.0, y: 568.0 }, start + Vector { x: 45.0 })
+  camera = first_camera(tab, waters)
 
   // The forecast's lines leave from the bow, and hide the water there.
   for point in ring.filter(point => point.x < 0.8) {

@@ -1,5 +1,6 @@
 // The whole picture of the sea, from the back to the front.
 import browser
+import page { Rect }
 import ../rules/forecast { Forecast }
 import ../rules/session { Session }
 import ../scenery { Scenery }
@@ -18,6 +19,7 @@ import ./water { paint_water }
 
 pub fn paint_scene(
   pen: Pen,
+  lane: Rect,
   session: Session,
   forecast: Forecast,
   scenery: Scenery,
@@ -33,6 +35,14 @@ pub fn paint_scene(
     last trace_circle(_, center, radius) returned _
       and identical(center, middle)
       and identical(radius, session.dive.radius())
+  }
+
+  // The camera keeps that same ring in the lane.
+  claim before paint_nautilus(_, _, middle, radius, _) {
+    last Camera.new(_, clear, _, shell, size) returned _
+      and identical(clear, lane)
+      and identical(shell, middle)
+      and identical(size, radius)
   }
 
   // The line for a press has the number of the chamber that the press would change.
@@ -51,7 +61,7 @@ pub fn paint_scene(
     identical(place, session.chart.route.reef) and identical(swum, session.dive)
   }
 
-  camera = Camera(fit(pen), scenery.focus)
+  camera = Camera(fit(pen), lane, scenery.focus, session.position(), session.dive.radius())
   pen.scale(camera.scale, camera.scale)
   pen.translate(-camera.corner.x, -camera.corner.y)
 

@@ -1,5 +1,5 @@
 import test_tabs { css, open_tab, wait }
-import ../playing { color_at }
+import ../playing { color_at, lane_of }
 import ../rules/chart { Chart }
 import ../rules/dive { Fate, start }
 import ../rules/pilot { Route }
@@ -17,7 +17,11 @@ test "the sea shows the pearl, the rock, and where a press would lead" with test
   // The dive hasn't begun, and on a screen of this size a unit of the sea is one pixel.
   reef = Chart.survey(:lagoon, 1).reef()
   pearl = reef.pearls[0]
-  corner = Vector { x: start.x + 45.0 - 0.29 * 1280.0, y: (start.y + pearl.y) / 2.0 - 400.0 }
+  corner = Vector {
+    x: start.x + 45.0 - 110.0 - lane_of(tab).x,
+    y: (start.y + pearl.y) / 2.0 - 400.0,
+  }
+
   expect color_at(tab, "#sea", pearl - corner) == "#ffffff"
 
   pressed = Route { reef, presses: [0] }.replay().track
