@@ -392,3 +392,33 @@ test "a touch that's interrupted ends its hold, and a click with Ctrl begins non
   tab.pointer_down()
   expect not is_hurrying(tab)
 }
+
+// A second finger's tap on the middle of a control.
+fn tap_beside(tab: BrowserTab, target: Str) {
+  box = tab.bounding_box(target)
+  tab.finger_down(target, box.width / 2.0, box.height / 2.0, finger: 2)
+  tab.finger_up(finger: 2)
+}
+
+test "with a finger left on Hurry, another winds back twice, pauses and resumes" {
+  set_time_limit(240s)
+  open_blank_tab().add_touch_screen()
+  tab = after_a_miss().tab
+  tab.resize(320, 568)
+  tab.finger_down("Hurry", 20.0, 20.0)
+  tap_beside(tab, "Back to pearl 2")
+  tap_beside(tab, "Back to pearl 1")
+  expect tab.is_visible("Back at pearl 1. Get ready.") and counts(tab)[0] == "2 par 10"
+  tab.set_frame_rate(60)
+  wait_until_moving(tab)
+  tap_beside(tab, "Pause")
+  expect dialogs(tab) == ["Paused"]
+  tap_beside(tab, "Resume")
+  wait_until_moving(tab, 600ms)
+  expect not is_hurrying(tab) and counts(tab)[0] == "2 par 10"
+
+  // It takes a fresh hold to hurry again.
+  tab.finger_up()
+  tab.finger_down("Hurry", 20.0, 20.0)
+  expect is_hurrying(tab)
+}
