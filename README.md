@@ -37,7 +37,10 @@ It's written in Stet, whose pages are experimental. It has been tried only in Ch
   Shift and Caps Lock make no difference.
 - **Hurry is at the bottom right,** or beside the dial on an upright screen, and is gone while the
   pause or the results are open. It isn't lit during "Get ready", even if it's held. It never takes
-  the focus, since the keyboard has F. While one finger holds it, another can tap the other buttons.
+  the focus, since the keyboard has F.
+- **While one finger stays down, another can tap any button or switch,** in a dive, a dialog or the
+  menu. That's so on Hurry, even once its hold has ended, and anywhere else unless the two landed
+  within 100 ms. Such a tap acts once, as it lifts, if it's still on the button that it landed on.
 - **The dial magnifies the shell's middle,** more with each pearl, so that the smallest chambers can
   be read. They keep their directions and their order of size. The shell in the sea is to scale.
 - **Gold numbers are never left out.** If their lines are too short to hold them apart, as just
@@ -230,8 +233,8 @@ button's words, and what Z and the button do on each screen.
 **Only tested.** That nothing but F and Hurry begins a hold, so that resuming doesn't bring one
 back. That a hold ends at the finish, when F comes up, when a pointer lifts, slides off or is
 canceled, and when the tab is hidden. The normal and slow paces, and that the pilot behind the menu
-doesn't hurry. That a hurried dive finishes on the same tick. That the button is lit, keeps off the
-focus and lets a second finger tap another button.
+doesn't hurry. That a hurried dive finishes on the same tick. That the button is lit and keeps off
+the focus. That a second finger's tap does what it would do alone.
 
 **Neither.** That a hold ends when the main mouse button comes up while another stays down, and that
 a long touch on Hurry opens no menu. The test browser can do neither.

@@ -11,6 +11,7 @@ import ./results { ResultsDialog }
 import ./rules/session { Session, short_frame }
 import ./settings
 import ./sound { Speaker, WebAudio }
+import ./taps
 
 with Speaker = WebAudio {}
 with Atlas = RandomAtlas {}
@@ -41,6 +42,8 @@ view Page() {
     class="dark"
     on.keydown={keys.key_down(event)}
     on.keyup={keys.key_up(event)}
+    on.pointerdown={taps.pointer_down(event)}
+    on.pointerup={await taps.pointer_up(event)}
     on.contextmenu={game.let_go(:key)}
   >
     <canvas

@@ -26,16 +26,10 @@ pub view Hud() {
       class="plain round sound"
       aria-label={if settings.has_sound { "Mute" } else { "Unmute" }}
       on.click={settings.toggle_sound()}
-      on.pointerup={if keys.is_tap_beside_hurry(event) { settings.toggle_sound() }}
     >
       <Icon name={if settings.has_sound { icons.volume_2 } else { icons.volume_x }}/>
     </button>
-    <button
-      class="plain round"
-      aria-label="Pause"
-      on.click={game.pause()}
-      on.pointerup={if keys.is_tap_beside_hurry(event) { game.pause() }}
-    >
+    <button class="plain round" aria-label="Pause" on.click={game.pause()}>
       <Icon name={icons.pause}/>
     </button>
   </header>
@@ -44,7 +38,6 @@ pub view Hud() {
     <BackButton
       class="plain back"
       class.urgent={game.session.dive.has_missed()}
-      on.pointerup={if keys.is_tap_beside_hurry(event) { game.wind_back() }}
       on.mousedown={event.prevent_default()}
     />
   }

@@ -14,7 +14,7 @@ pub const commands: List<Command<Shortcut>> = [
 ]
 
 // Fingers that land within this many milliseconds are one tap.
-const tap_ms = 100.0
+pub const tap_ms = 100.0
 
 var listener = shortcuts.Listener()
 
@@ -76,12 +76,6 @@ fn hold_of(event: PointerEvent) -> Hold {
 
 fn is_on_button(event: PointerEvent) -> Bool {
   0.0 <= event.x <= event.width and 0.0 <= event.y <= event.height
-}
-
-// A browser makes no click of a tap while another finger is down. So while one holds Hurry, the
-// other buttons act as the second finger lifts.
-pub fn is_tap_beside_hurry(event: PointerEvent) -> Bool {
-  event.touch and game.is_finger_holding and is_on_button(event)
 }
 
 pub fn key_up(event: KeyEvent) {

@@ -30,14 +30,19 @@ fn seen_on_tour(resting: Str?) -> List<Text> {
   for control in tour {
     if control == "…" {
       tab.resize(320, 200)
-      wait(70s)
+      tab.key_down("f")
+      wait(38s)
+      tab.key_up("f")
       tab.resize(1280, 800)
       continue
     }
 
     finger_on(tab, control, 2)
     tab.finger_up(finger: 2)
-    seen.push("{control}: {tab.count(css(":checked"))} on, {tab.screen()}")
+
+    // The resting finger lights Hurry until its hold ends.
+    screen = tab.screen().replace("[Hurry, on]", "[Hurry]")
+    seen.push("{control}: {tab.count(css(":checked"))} on, {screen}")
   }
 
   tab.store(:local, "nautilus-settings", "\{}")
@@ -50,4 +55,59 @@ test "beside a finger that stays on Hurry, a tap on any control does just what i
   set_time_limit(400s)
   open_blank_tab().add_touch_screen()
   expect seen_on_tour("Hurry") == seen_on_tour(none)
+}
+
+fn on_a_touch_screen() -> BrowserTab {
+  open_blank_tab().add_touch_screen()
+  tab = dive_into("Rose Arches")
+  tab.resize(568, 320)
+  tab
+}
+
+test "a tap works once, whichever finger lands or lifts first, and wherever the other one rests" {
+  set_time_limit(240s)
+  tab = on_a_touch_screen()
+  for resting in ["Hurry", "Press the valve"] {
+    for (does_tap_land_first, first_up) in [(false, 1), (false, 2), (true, 1), (true, 2)] {
+      (before, after) = if tab.is_visible("Mute") { ("Mute", "Unmute") } else { ("Unmute", "Mute") }
+      finger_on(tab, if does_tap_land_first { before } else { resting }, 1)
+      wait(200ms)
+      finger_on(tab, if does_tap_land_first { resting } else { before }, 2)
+      tab.finger_up(finger: first_up)
+      tab.finger_up(finger: 3 - first_up)
+      expect tab.is_visible(after)
+
+      // Once they've both lifted, a tap is the browser's to click again.
+      tab.tap(after)
+      expect tab.is_visible(before)
+    }
+  }
+
+  expect counts(tab)[0] == "4 par 10"
+}
+
+test "a finger that slides off a button, or lifts from one that it didn't land on, is no tap" {
+  set_time_limit(120s)
+  tab = on_a_touch_screen()
+  finger_on(tab, "Hurry", 1)
+  finger_on(tab, "Pause", 2)
+  tab.finger_move("Pause", -100.0, 100.0, finger: 2)
+  tab.finger_up(finger: 2)
+  expect dialogs(tab).is_empty()
+
+  finger_on(tab, "Pause", 2)
+  tab.finger_up(finger: 2)
+  tab.finger_move("Resume", 20.0, 20.0)
+  tab.finger_up()
+  expect dialogs(tab) == ["Paused"]
+}
+
+test "fingers that land together are one press, even if one of them is on the way back" {
+  set_time_limit(120s)
+  tab = on_a_touch_screen()
+  finger_on(tab, "Press the valve", 1)
+  finger_on(tab, "Back to the start", 2)
+  tab.finger_up(finger: 2)
+  tab.finger_up()
+  expect counts(tab)[0] == "1 par 10"
 }
