@@ -1,10 +1,13 @@
 // The rock that's seen is the rock that's scraped.
-import test_tabs
+import random
+import test_tabs { TestColor, css, open_tab, wait }
 import ../game { Atlas }
-import ../playing { FixedAtlas, counts }
+import ../playing { FixedAtlas, counts, first_camera }
+import ../rules/chart { Chart }
+import ../rules/dive { Dive }
+import ../rules/waters { Waters, uncharted_reefs }
 import ../twin { Twin }
-
-with test_tabs
+import ./colors { colors_of }
 
 fn expect_rock_at_first_scrape(number: Int, tick: Int) {
   var twin = Twin(:uncharted, number: number)
@@ -24,13 +27,67 @@ fn expect_rock_at_first_scrape(number: Int, tick: Int) {
 }
 
 test "in Uncharted No. 9463, rock shows within 3 units of the ring at the first scrape"
-    with Atlas = FixedAtlas { number: 9463 } {
+    with test_tabs, Atlas = FixedAtlas { number: 9463 } {
   set_time_limit(120s)
   expect_rock_at_first_scrape(9463, 708)
 }
 
 test "in Uncharted No. 10728, rock shows within 3 units of the ring at the first scrape"
-    with Atlas = FixedAtlas { number: 10_728 } {
+    with test_tabs, Atlas = FixedAtlas { number: 10_728 } {
   set_time_limit(120s)
   expect_rock_at_first_scrape(10_728, 1248)
+}
+
+// The first 6 units of rock are its crust, which a little of the darker rock shows through.
+fn is_crust(color: TestColor, waters: Waters) -> Bool {
+  crust = colors_of(waters).crust
+  [(1, color.r), (3, color.g), (5, color.b)].all(((at, seen)) => {
+    full = crust[at..at + 2].parse_digits(16) else panic("a color has six hex digits")
+    full * 3 / 4 <= Int(seen) <= full + 4
+  })
+}
+
+test "in every reef, the rock's edge is painted where it stops the shell, corners and all"
+    with test_tabs, Atlas = FixedAtlas { number: Waters.uncharted.seed } {
+  set_time_limit(240s)
+  waters = each(Waters.all)
+  tab = open_tab("/")
+  tab.set_frame_rate(10)
+  tab.click("Dive into {waters.title}")
+  tab.resize(3200, 1000)
+  wait(100ms)
+
+  (camera, chart) = (first_camera(tab, waters), Chart.survey(waters, waters.seed))
+  var astray = List<F64>(), seen = 0
+  for slot in camera.slots(column_width / 2.0, 0.0).filter(it => camera.sees(it.x, -40.0)) {
+    for (wall, inward) in [(chart.reef().floor, 1.0), (chart.reef().roof, -1.0)] {
+      point = Vector { x: slot.x, y: wall.depth_at(slot.x) + 2.5 * inward }
+      if not camera.corner.y < point.y < camera.bottom() { continue }
+      pixel = camera.on_screen(point)
+      if not is_crust(tab.color_at(css("#sea"), pixel.x, pixel.y), waters) { astray.push(slot.x) }
+      seen += 1
+    }
+  }
+
+  expect astray == [] and seen >= 60
+}
+
+// The shell is painted up to a tick behind the dive, and the ring's stroke reaches 1.9 past its
+// radius.
+test "at any scrape, that edge is within 3 units of the ring" (seed: Int) {
+  set_time_limit(240s)
+  var rng = random.new(seed), dive = Dive()
+  chart = Chart.survey(:uncharted, 1 + rng.below(uncharted_reefs))
+  while not dive.is_over(chart.reef()) {
+    if rng.below(100) == 0 { dive.press() }
+    before = copy dive
+    dive.advance(chart.reef())
+    if dive.scrapes == before.scrapes { continue }
+    for center in [before.body.position, dive.body.position] {
+      along = List.filled_by(281, i => center.x + F64(i - 140) / 2.0)
+      expect [chart.reef().floor, chart.reef().roof].any(wall => along.any(x => {
+        (Vector { x, y: wall.depth_at(x) } - center).length() <= before.radius() + 1.9 + 3.0
+      }))
+    }
+  }
 }
