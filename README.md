@@ -47,8 +47,8 @@ It's written in Stet, whose pages are experimental. It has been tried only in Ch
   before a very near miss, all the numbers shrink. Numbers are painted over the shell too.
 - **Pearls and rock meet a circle, which is shown as a brass ring** round the shell in the sea. It
   grows with the shell, and the dial has none. It lies behind the shell, so it hides no chamber, and
-  the animal covers it at the stern. Rock is painted with its corners rounded, so at a sharp peak a
-  scrape can still come with 2 or 3 units of water showing.
+  the animal covers it at the stern. Rock is painted just where it stops the shell, corners and all,
+  so no more than 3 units of water show between it and the ring at a scrape.
 - **Nothing covers the shell in a dive,** on any screen from 320 by 568 up, either way round. The
   camera keeps its ring in a lane that no box, button or dial enters. On a wide screen the lane runs
   from top to bottom, so up to 900 pixels wide the title wraps and the gauges are stacked. On an
@@ -274,7 +274,8 @@ five seconds, which is what ends "Hold steady".
 - Recording a dive never takes a star or a best score away.
 
 **Only tested.** Finding that room, which looks at five points on each side of the shell, so that
-its rim can dip a few units into a sharp peak. That a long slide is one scrape. That going over par
+its rim can dip a few units into a sharp peak. That the rock is painted there, and is within 3 units
+of the ring at a scrape. That a long slide is one scrape. That going over par
 doesn't cost the second star, and a scrape doesn't cost the third. That the page records your dive
 each time that it finishes, and never the pilot's, and that the browser keeps the record.
 

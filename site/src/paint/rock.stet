@@ -1,16 +1,16 @@
-// The floor and the roof, drawn along the lines that stop the shell, with their corners rounded.
+// The floor and the roof, drawn along the very lines that stop the shell, corners and all.
 import browser
 import math { tau }
 import ../rules/reef { Reef, Wall, column_width }
 import ../rules/vector { Vector }
 import ./camera { Camera }
 import ./colors { Colors }
-import ./strokes { Pen, faded, fill, shade_down, stroke, trace_curve }
+import ./strokes { Pen, faded, fill, shade_down, stroke, trace_line, trace_shape }
 import ./water { bottom_corners }
 
 pub fn paint_floor(pen: Pen, camera: Camera, reef: Reef, colors: Colors) {
   edge = edge_of(reef.floor, camera)
-  trace_curve(pen, edge + bottom_corners(camera))
+  trace_shape(pen, edge + bottom_corners(camera))
   shade_down(pen, 420.0, 960.0, [colors.rock, colors.bedrock])
   pen.fill()
   paint_layers(pen, edge, 1.0, colors)
@@ -21,7 +21,7 @@ pub fn paint_roof(pen: Pen, camera: Camera, reef: Reef, colors: Colors) {
   if reef.roof.depths.size == 1 { return }
 
   edge = edge_of(reef.roof, camera)
-  trace_curve(
+  trace_shape(
     pen,
     edge + bottom_corners(camera).map(corner => Vector { ..corner, y: camera.corner.y - 2000.0 }),
   )
@@ -39,7 +39,7 @@ fn edge_of(wall: Wall, camera: Camera) -> List<Vector> {
 // `inward` is 1 if the rock is below its edge, and -1 if it's above.
 fn paint_layers(pen: Pen, edge: [Vector], inward: F64, colors: Colors) {
   for (depth, width, opacity) in [(3.0, 6.0, 0.85), (10.0, 16.0, 0.16), (24.0, 40.0, 0.07)] {
-    trace_curve(pen, edge.map(point => point + Vector { y: depth * inward }))
+    trace_line(pen, edge.map(point => point + Vector { y: depth * inward }))
     stroke(pen, faded(colors.crust, opacity), width)
   }
 }

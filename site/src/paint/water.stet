@@ -67,7 +67,7 @@ fn paint_ridge(pen: Pen, camera: Camera, pace: F64, depth: F64, color: Str) {
 }
 
 // The corners that close a shape whose top edge has been traced from left to right. They're far
-// down, so that they stay out of sight when the shape is rounded.
+// down, so that no edge dips below them.
 pub fn bottom_corners(camera: Camera) -> List<Vector> {
   y = camera.bottom() + 2000.0
   [Vector { x: camera.right() + 100.0, y }, Vector { x: camera.corner.x - 100.0, y }]
