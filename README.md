@@ -29,7 +29,7 @@ It's written in Stet, whose pages are experimental. It has been tried only in Ch
   while the pause or the results are open. A click on it leaves the focus where it was, so Enter
   still presses the valve.
 - **Hurrying never runs more than half a beat in a frame,** so the valve is still seen in every
-  chamber. Below 20 frames a second, that makes it less than four times the pace.
+  chamber. So it's slower on a slow screen: below 20 frames a second, less than four times the pace.
 - **F, the mouse and each finger are separate holds,** and the dive hurries until the last is let
   go. Sliding off the button ends a hold, and sliding back on doesn't begin one.
 - **No hold begins with Ctrl, Alt or Command held, and pressing one of them ends a hold of F.** So
@@ -60,6 +60,15 @@ It's written in Stet, whose pages are experimental. It has been tried only in Ch
   pilot's, from "Get ready" on, but not behind the menu.
 - **A pearl may be out of reach once the player has left the pilot's route,** even if none has been
   missed. A reef has to be the same for everyone, so its pearls are never laid again during a dive.
+- **The dial's gold outline marks the advised chamber,** even for a press that only gets closer.
+- **After the last pearl, only the lines warn of rock.** The advice is then "On to the finish."
+- **The letter keys go by their Latin letters,** so F, Z, R and M do nothing in a layout without
+  them. Only F works with Shift.
+- **Enter works whichever button has the focus,** which is the dial as a dive starts. In a dive,
+  Space always presses the valve.
+- **The browser may give a tap near a button to that button,** so one that just misses the dial can
+  land on "Back to the start".
+- **Forced colors aren't supported.** In a contrast theme, the row of pearls can't be read.
 
 ## Playing
 
@@ -318,6 +327,7 @@ A tone that's ringing as the sound is turned off is left to die away, which take
 | rules/ | The shell, its motion, the pilot, forecasts and scores |
 | paint/ | Everything that's drawn on a canvas |
 | game.stet | The page's state and its clock |
+| keys.stet, taps.stet | The keyboard, the pointer, and a tap beside another finger |
 | app.stet | The page, whose views are in the files beside it |
 
 The page uses Stet's look, dialogs, shortcuts and icons. Space is handled outside the shortcuts,
