@@ -168,7 +168,8 @@ one.
 
 **Only tested.** That nothing else changes the noted time. That no press is taken while the dive
 stands still. That a key which is still held when the pause or the results appear does nothing to
-them, and nor does a press just after the finish. What R and M do on each screen.
+them, and nor does a press just after the finish. What R and M do on each screen. That a second
+finger's tap on the dial is one press, though the page makes such a tap's click on other buttons.
 
 ### Lift and tilt come from the sizes and positions of the flooded chambers
 
@@ -283,10 +284,10 @@ five seconds, which is what ends "Hold steady".
 - Recording a dive never takes a star or a best score away.
 
 **Only tested.** Finding that room, which looks at five points on each side of the shell, so that
-its rim can dip a few units into a sharp peak. That the rock is painted there, and is within 3 units
-of the ring at a scrape. That a long slide is one scrape. That going over par
-doesn't cost the second star, and a scrape doesn't cost the third. That the page records your dive
-each time that it finishes, and never the pilot's, and that the browser keeps the record.
+its rim can dip a few units into a sharp peak. That the rock is painted where it is, and within 3
+units of the ring at a scrape. That a long slide is one scrape. That going over par doesn't cost the
+second star, and a scrape doesn't cost the third. That the page records your dive each time that it
+finishes, and never the pilot's, and that the browser keeps the record.
 
 ### What the page shows
 
@@ -336,3 +337,6 @@ shortcuts don't hear a key come up, and would tell it from Shift+F. Toasts were 
 advice changes several times a second and belongs in one place, and tooltips because a pointer over
 the sea is there to press. extra/undo was left out because it steps back one change at a time and
 keeps a redo, where a bookmark is chosen by its age and the later ones are forgotten.
+
+Stet lists the page as using Navigation, because a click made by code could follow a link. taps.stet
+clicks only buttons and labels, and the page has no links.

@@ -1,5 +1,7 @@
 # Reviews
 
+The five bugs below have since been fixed, and README.md gives the seven questions as limits.
+
 ## 2027-01-09, at ee6562a
 
 I drove the built page in Chromium with keys, a mouse, a pen and two fingers, from 320 by 568 to
