@@ -31,7 +31,9 @@ test "a key that's held over the finish leaves the results on show" {
   tab = dive_into("Glass Lagoon")
   tab.resize(320, 200)
   tab.key_down(key)
-  wait(55s)
+
+  // That press floats the shell, and the lagoon slows down for each cue to dive again.
+  wait(70s)
   hold_and_release(tab, key)
   expect dialogs(tab) == ["The reef keeps its pearls"]
 }
