@@ -1,5 +1,6 @@
 import test_tabs { css, open_blank_tab, open_tab, wait }
-import ./playing { counts, dive_into, order }
+import ./testing/steps { dive_into }
+import ./testing/words { counts, message, order }
 
 with test_tabs
 
@@ -48,7 +49,7 @@ test "a player who floats up is told that the pearl is lost, and then how to div
 
   expect tab.count(css(".hud .pearl.missed")) == 0
   while tab.count(css(".hud .pearl.missed")) == 0 { wait(500ms) }
-  expect tab.texts(css(".message p")) == ["Wait for the valve to reach chamber 7…"]
+  expect message(tab) == ["Wait for the valve to reach chamber 7…"]
 }
 
 test "no other key presses the valve" {

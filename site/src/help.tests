@@ -1,5 +1,6 @@
 import test_tabs { css, open_tab }
-import ./playing { counts, dive_into }
+import ./testing/steps { dive_into }
+import ./testing/words { counts }
 
 with test_tabs
 

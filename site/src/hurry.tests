@@ -1,12 +1,12 @@
 // Hurrying, as a player does it. Unless a test says otherwise, it has 60 frames a second.
 import random
 import test_tabs { BrowserTab, css, open_blank_tab, open_tab, wait }
-import ./playing { counts, dialogs, dive_into, order }
 import ./rules/chart { Chart }
 import ./rules/session { Session }
 import ./rules/waters { Waters }
-import ./twin { Twin }
-import ./winding { after_a_miss, pilots_presses }
+import ./testing/steps { dive_into }
+import ./testing/twin { Twin, after_a_miss, pilots_presses }
+import ./testing/words { counts, dialogs, order, stars }
 
 with test_tabs
 
@@ -95,7 +95,7 @@ test "the pilot's presses earn three stars with part of each gap hurried" {
   wait(800ms)
   expect dialogs(twin.tab).is_empty()
   wait(400ms)
-  expect twin.tab.texts(css(".results li small")) == ["6 of 6", "0 scrapes", "10 presses, par 10"]
+  expect stars(twin.tab) == ["6 of 6", "0 scrapes", "10 presses, par 10"]
   expect twin.tab.count(css(".results li.earned")) == 3
 }
 

@@ -2,12 +2,13 @@
 import random
 import test_tabs { BoundingBox, BrowserTab, css }
 import ./game { Atlas }
-import ./layout { screens }
 import ./paint/camera { Camera }
 import ./paint/numbers { place_numbers }
-import ./playing { FixedAtlas, dive_into, lane_of }
 import ./rules/vector { Vector }
-import ./twin { Twin }
+import ./testing/pixels { lane_of }
+import ./testing/screens { screens }
+import ./testing/steps { FixedAtlas, dive_into }
+import ./testing/twin { Twin }
 
 with test_tabs
 
@@ -44,8 +45,7 @@ fn expect_ring_in_view(twin: Twin) {
 
 // Drains the largest chamber on the dive's first tick.
 fn press_at_once(edit twin: Twin) {
-  twin.tab.press("r")
-  twin.start_over()
+  twin.press_r()
   twin.wait_until_moving()
   twin.press()
 }

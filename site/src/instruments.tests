@@ -1,6 +1,8 @@
 import test_tabs { BrowserTab, css, open_tab, wait }
-import ./playing { color_at, dive_into, order }
 import ./rules/spiral { Chamber, chambers, spot }
+import ./testing/pixels { color_at }
+import ./testing/steps { dive_into }
+import ./testing/words { order }
 
 with test_tabs
 

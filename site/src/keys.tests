@@ -1,6 +1,7 @@
 import random
 import test_tabs { BrowserTab, css, wait }
-import ./playing { counts, dialogs, dive_into, is_new_dive, order }
+import ./testing/steps { dive_into }
+import ./testing/words { counts, dialogs, is_new_dive, order }
 
 with test_tabs
 

@@ -1,6 +1,7 @@
 import test_tabs { BrowserTab, css, open_blank_tab, open_tab, wait }
-import ./playing { dive_into }
-import ./winding { after_a_miss, press_z }
+import ./testing/screens { screens }
+import ./testing/steps { dive_into }
+import ./testing/twin { after_a_miss }
 
 with test_tabs
 
@@ -41,23 +42,6 @@ test "the dial is in the middle of a small phone's screen" {
   dial = tab.bounding_box(css(".dial"))
   expect (dial.x + dial.width / 2.0).is_near(160.0, 0.5)
 }
-
-// From the smallest up, both ways round, and on each side of the widths where the layout changes.
-pub const screens = [
-  (320, 568),
-  (320, 800),
-  (360, 740),
-  (375, 667),
-  (390, 844),
-  (561, 568),
-  (568, 320),
-  (640, 568),
-  (701, 568),
-  (740, 360),
-  (768, 1024),
-  (901, 568),
-  (1280, 800),
-]
 
 fn expect_controls_fit(tab: BrowserTab, width: Int, height: Int, least: Int = 0) {
   expect tab.is_visible("Hurry") and tab.bounding_box("Hurry").height >= 44.0
@@ -129,7 +113,7 @@ test "on a touch screen, the pause and the results fit with a button to wind bac
   var twin = after_a_miss()
   twin.tab.press("escape")
   expect_dialog_fits(twin.tab)
-  press_z(edit twin)
+  twin.press_z()
   wait(50s)
   expect twin.tab.is_focused("Back to pearl 2")
   expect_dialog_fits(twin.tab)

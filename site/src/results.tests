@@ -1,12 +1,31 @@
 import test_tabs { BrowserTab, css, wait }
-import ./playing { counts, dive_into, follow_the_advice, on_chart }
 import ./rules/chart { Chart }
 import ./rules/pilot { Route }
 import ./rules/vector { Vector }
+import ./testing/pixels { on_chart }
+import ./testing/steps { dive_into }
+import ./testing/words { counts, stars }
 
 with test_tabs
 
 const lagoon = Chart.survey(:lagoon, 1)
+
+// Presses whenever the page says to, until the results are shown, and counts the presses.
+fn follow_the_advice(tab: BrowserTab) -> Int {
+  var presses = 0
+  for _ in 0..600 {
+    screen = tab.screen()
+    if screen.contains("All reefs") { return presses }
+    if screen.contains("Press now") {
+      tab.press("space")
+      presses += 1
+    }
+
+    wait(300ms)
+  }
+
+  panic("the dive didn't end")
+}
 
 test "doing as the page says clears the first reef, and the logbook remembers" {
   set_time_limit(180s)
@@ -14,7 +33,7 @@ test "doing as the page says clears the first reef, and the logbook remembers" {
   presses = follow_the_advice(tab)
   expect tab.texts(css(".results h2")) == ["Like clockwork"]
   expect tab.is_visible("4 of 4 pearls in Glass Lagoon, and a shell of 11 chambers.")
-  expect tab.texts(css(".results li small")) == ["4 of 4", "0 scrapes", "{presses} presses, par 7"]
+  expect stars(tab) == ["4 of 4", "0 scrapes", "{presses} presses, par 7"]
   expect tab.count(css(".results li.earned")) == 3 and tab.count(css(".pearl.caught")) == 4
   wait(300ms)
   expect lagoon.reef().pearls.all(pearl => on_chart(tab, lagoon.reef(), pearl) == "#ffffff")
@@ -50,8 +69,7 @@ test "a shell that sinks earns nothing, and nor does watching the pilot" {
   expect tab.texts(css(".results h2")) == ["The reef keeps its pearls"]
   expect tab.is_visible("0 of 4 pearls in Glass Lagoon, and a shell of 7 chambers.")
   sunk = Route { reef: lagoon.reef(), presses: [42] }.replay()
-  expect tab.texts(css(".results li small"))
-    == ["0 of 4", "{sunk.end.scrapes} scrapes", "1 press, par 7"]
+  expect stars(tab) == ["0 of 4", "{sunk.end.scrapes} scrapes", "1 press, par 7"]
   expect tab.count(css(".results li.earned")) == 0 and tab.count(css(".pearl.missed")) == 4
   expect lagoon.reef().pearls.all(pearl => on_chart(tab, lagoon.reef(), pearl) == "#0a2440")
   expect on_chart(tab, lagoon.reef(), sunk.track[900]) == "#ff6b5e"

@@ -1,5 +1,6 @@
 import test_tabs { wait }
-import ./playing { counts, dive_into, order }
+import ./testing/steps { dive_into }
+import ./testing/words { counts, order }
 
 with test_tabs
 

@@ -1,5 +1,6 @@
 import test_tabs { wait }
-import ./playing { counts, dive_into }
+import ./testing/steps { dive_into }
+import ./testing/words { counts }
 
 test "the notes rise as the chambers get smaller, by an octave every five" {
   expect note(0) == 220.0 and note(5) == 440.0

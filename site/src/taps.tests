@@ -1,7 +1,8 @@
 // Taps on the buttons while another finger is down.
 import test_tabs { BrowserTab, css, open_blank_tab, wait }
-import ./playing { counts, dialogs, dive_into }
-import ./winding { after_a_miss }
+import ./testing/steps { dive_into }
+import ./testing/twin { after_a_miss }
+import ./testing/words { counts, dialogs }
 
 with test_tabs
 

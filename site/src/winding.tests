@@ -1,44 +1,17 @@
 // Winding back, as a player does it. Every dive here is in Rose Arches.
 import test_tabs { BrowserTab, css, open_tab, wait }
-import ./playing { counts, dialogs, dive_into, is_new_dive, on_chart, order }
 import ./rules/vector { Vector }
-import ./twin { Twin }
+import ./testing/pixels { on_chart }
+import ./testing/steps { dive_into }
+import ./testing/twin { Twin, after_a_miss, pilots_presses }
+import ./testing/words { counts, dialogs, is_new_dive, message, order, pearls, stars }
 
 with test_tabs
-
-pub const pilots_presses = [266, 406, 798, 994, 1498, 2002, 2282, 2590, 3206, 3430]
-
-// The pilot's first four presses catch two pearls, and by 33 s the third has been missed.
-pub fn after_a_miss(screen: (Int, Int) = (1280, 800)) -> Twin {
-  var twin = Twin(:arches, screen: screen)
-  twin.press_on(pilots_presses[..4])
-  twin.swim_to(1980)
-  twin
-}
-
-pub fn press_z(edit twin: Twin) {
-  twin.tab.press("z")
-  twin.wind_back()
-}
-
-fn swim_to_the_results(edit twin: Twin) {
-  twin.swim_to(9000)
-  wait(1300ms)
-}
-
-// How many pearls show as caught, and how many as missed.
-fn pearls(tab: BrowserTab) -> (Int, Int) {
-  (tab.count(css(".hud .pearl.caught")), tab.count(css(".hud .pearl.missed")))
-}
-
-fn message(tab: BrowserTab) -> List<Text> { tab.texts(css(".message p")) }
 
 // What the button over the sea says.
 fn button(tab: BrowserTab) -> List<Text> { tab.texts(css(".back")) }
 
 fn choices(tab: BrowserTab) -> List<Text> { tab.texts(css("dialog footer button")) }
-
-fn stars(tab: BrowserTab) -> List<Text> { tab.texts(css(".results li small")) }
 
 // Whether the player's route on the results' chart goes through this point of the sea.
 fn is_charted(twin: Twin, point: Vector) -> Bool {
@@ -49,7 +22,7 @@ fn is_charted(twin: Twin, point: Vector) -> Bool {
 fn expect_three_stars(edit twin: Twin) {
   twin.wait_until_moving()
   twin.press_on(pilots_presses)
-  swim_to_the_results(edit twin)
+  twin.swim_to_the_results()
   expect stars(twin.tab) == ["6 of 6", "0 scrapes", "10 presses, par 10"]
   expect twin.tab.count(css(".results li.earned")) == 3
 }
@@ -62,7 +35,7 @@ test "Z goes back to the last pearl, and the dive from there earns the first sta
   expect button(tab) == ["Back to pearl 2"] and tab.count(css(".back.urgent")) == 1
   given_up = twin.session.track[1950]
 
-  press_z(edit twin)
+  twin.press_z()
   expect button(tab) == ["Back to pearl 1"] and tab.count(css(".back.urgent")) == 0
   expect message(tab) == ["Back at pearl 2. Get ready."] and pearls(tab) == (2, 0)
   wait(1100ms)
@@ -71,7 +44,7 @@ test "Z goes back to the last pearl, and the dive from there earns the first sta
 
   twin.wait_until_moving()
   twin.press_on(pilots_presses[4..])
-  swim_to_the_results(edit twin)
+  twin.swim_to_the_results()
   expect twin.session.dive.ticks == 3740 and counts(tab) == ["10 par 10", "0"]
   expect stars(tab) == ["6 of 6", "Wound back once", "Wound back once"]
   expect tab.count(css(".results li.earned")) == 1 and tab.is_focused("Next reef")
@@ -98,13 +71,13 @@ test "each Z goes one pearl further, and the dive that starts over can earn ever
   set_time_limit(300s)
   var twin = after_a_miss()
   tab = twin.tab
-  press_z(edit twin)
+  twin.press_z()
   wait(300ms)
-  press_z(edit twin)
+  twin.press_z()
   expect message(tab) == ["Back at pearl 1. Get ready."] and pearls(tab) == (1, 0)
   expect order(tab) == "Drain 4" and counts(tab) == ["2 par 10", "0"]
 
-  press_z(edit twin)
+  twin.press_z()
   expect is_new_dive(tab) and pearls(tab) == (0, 0)
   expect_three_stars(edit twin)
 }
@@ -118,7 +91,7 @@ test "a held Z winds back once, from the dive, the pause, the finish or the resu
       "dive" => {}
       "pause" => tab.press("escape")
       "finish" => twin.swim_to(9000)
-      else => swim_to_the_results(edit twin)
+      else => twin.swim_to_the_results()
     }
 
     expect dialogs(tab).size == if place is "pause" | "results" { 1 } else { 0 }
@@ -143,8 +116,7 @@ test "a held Z winds back once, from the dive, the pause, the finish or the resu
 test "a scrape that came before the pearl still counts" {
   set_time_limit(120s)
   var twin = Twin(:arches)
-  twin.tab.press("r")
-  twin.start_over()
+  twin.press_r()
   twin.wait_until_moving()
   twin.press_on([14, 210])
   twin.swim_to(1500)
@@ -182,7 +154,7 @@ test "the results of a dive that missed a pearl go back to the last one before t
   var twin = Twin(:arches)
   tab = twin.tab
   twin.press_on(pilots_presses[..5])
-  swim_to_the_results(edit twin)
+  twin.swim_to_the_results()
   expect tab.texts(css("dialog .primary")) == ["Back to pearl 3"] and pearls(tab) == (4, 2)
   expect choices(tab) == ["All reefs", "Watch the pilot", "Dive again", "Back to pearl 3"]
 
@@ -198,7 +170,7 @@ test "the results of a dive that missed a pearl go back to the last one before t
   if is_finished_again {
     twin.wait_until_moving()
     twin.press_on(pilots_presses[5..])
-    swim_to_the_results(edit twin)
+    twin.swim_to_the_results()
   } else {
     tab.press("escape")
   }

@@ -1,5 +1,5 @@
 import test_tabs { TestColor }
-import ../twin { Twin }
+import ../testing/twin { Twin }
 import ./numbers { place_numbers }
 
 fn name_of(color: TestColor) -> Text {

@@ -1,6 +1,6 @@
 import test_tabs { BoundingBox, BrowserTab, css, open_tab, wait }
-import ../playing { color_at, lane_of }
-import ../twin { Twin }
+import ../testing/pixels { color_at, lane_of }
+import ../testing/twin { Twin }
 
 with test_tabs
 

@@ -1,12 +1,14 @@
 import test_tabs { BrowserTab, TestColor, css, open_tab, wait }
 import ../game { Atlas }
-import ../playing { FixedAtlas, counts, first_camera }
 import ../rules/dive { start }
 import ../rules/shell { Fill }
 import ../rules/spiral { Chamber, chambers }
 import ../rules/waters { Waters }
-import ../twin { Twin }
-import ./digits { digit_at }
+import ../testing/digits { digit_at }
+import ../testing/pixels { first_camera }
+import ../testing/steps { FixedAtlas }
+import ../testing/twin { Twin }
+import ../testing/words { counts }
 
 with test_tabs
 

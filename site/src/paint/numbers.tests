@@ -1,13 +1,13 @@
 import random
 import test_tabs
-import ../playing { order }
 import ../rules/chart { Chart }
 import ../rules/dive { Dive }
 import ../rules/pilot { follow }
 import ../rules/reef { Reef }
 import ../rules/waters { Waters }
-import ../twin { Twin }
-import ./digits { digit_at }
+import ../testing/digits { digit_at }
+import ../testing/twin { Twin }
+import ../testing/words { order }
 
 // No two numbers overlap, and each line that needs one has one, on the part of it that's drawn.
 fn expect_tidy(forecast: Forecast, boldness: F64) {
@@ -107,8 +107,7 @@ fn expect_no_line_shows(twin: Twin) {
 test "no line runs over a number, at the start of Rose Arches or along its floor" with test_tabs {
   set_time_limit(120s)
   var twin = Twin(:arches)
-  twin.tab.press("r")
-  twin.start_over()
+  twin.press_r()
   twin.look_while_still(it => {
     expect read_numbers(it) == [7, 6, 5, 4, 3, 2, 1]
     expect_no_line_shows(it)

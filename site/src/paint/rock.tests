@@ -2,11 +2,13 @@
 import random
 import test_tabs { TestColor, css, open_tab, wait }
 import ../game { Atlas }
-import ../playing { FixedAtlas, counts, first_camera }
 import ../rules/chart { Chart }
 import ../rules/dive { Dive }
 import ../rules/waters { Waters, uncharted_reefs }
-import ../twin { Twin }
+import ../testing/pixels { first_camera }
+import ../testing/steps { FixedAtlas }
+import ../testing/twin { Twin }
+import ../testing/words { counts }
 import ./colors { colors_of }
 
 fn expect_rock_at_first_scrape(number: Int, tick: Int) {

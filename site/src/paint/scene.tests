@@ -1,10 +1,10 @@
 import test_tabs { css, open_tab, wait }
-import ../playing { color_at, lane_of }
 import ../rules/chart { Chart }
 import ../rules/dive { Fate, start }
 import ../rules/pilot { Route }
 import ../rules/vector { Vector }
-import ../twin { Twin }
+import ../testing/pixels { color_at, lane_of }
+import ../testing/twin { Twin }
 
 test "the sea shows the pearl, the rock, and where a press would lead" with test_tabs {
   set_time_limit(120s)

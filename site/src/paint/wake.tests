@@ -1,7 +1,6 @@
 import test_tabs { TestColor }
 import ../rules/vector { Vector }
-import ../twin { Twin }
-import ../winding { after_a_miss, press_z }
+import ../testing/twin { Twin, after_a_miss }
 
 with test_tabs
 
@@ -27,13 +26,13 @@ test "the wake is painted where the shell was, with a dot at each press, until i
   set_time_limit(240s)
   var twin = after_a_miss((2400, 800))
   swum = copy twin.session.track
-  press_z(edit twin)
+  twin.press_z()
   twin.look_while_still(it => {
     expect has_wake(it, swum[1700]) and not has_wake(it, swum[900])
     expect dots(it, swum).is_empty()
   })
 
-  press_z(edit twin)
+  twin.press_z()
   twin.look_while_still(it => {
     expect [900, 1100, 1700, 1970].all(tick => has_wake(it, swum[tick]))
     expect not has_wake(it, swum[500]) and dots(it, swum) == [798, 994]
@@ -43,6 +42,6 @@ test "the wake is painted where the shell was, with a dot at each press, until i
     expect pearl == TestColor { r: 255, g: 255, b: 255, a: 255 }
   })
 
-  press_z(edit twin)
+  twin.press_z()
   twin.look_while_still(it => expect not has_wake(it, swum[900]) and dots(it, swum).is_empty())
 }

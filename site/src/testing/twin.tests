@@ -1,15 +1,17 @@
 // A dive on the page, and the same dive in the test, which then knows what the page should show.
 import page { Rect }
 import test_tabs { BrowserTab, TestColor, css, wait }
-import ./paint/camera { Camera }
-import ./playing { dive_into, lane_of, order }
-import ./rules/advice { advise }
-import ./rules/chart { Chart }
-import ./rules/forecast { Forecast }
-import ./rules/session { Session }
-import ./rules/vector { Vector }
-import ./rules/waters { Waters }
-import ./scenery { Scenery }
+import ../paint/camera { Camera }
+import ../rules/advice { advise }
+import ../rules/chart { Chart }
+import ../rules/forecast { Forecast }
+import ../rules/session { Session }
+import ../rules/vector { Vector }
+import ../rules/waters { Waters }
+import ../scenery { Scenery }
+import ./pixels { lane_of }
+import ./steps { dive_into }
+import ./words { order }
 
 pub type Twin {
   pub readonly tab: BrowserTab,
@@ -60,6 +62,11 @@ pub fn Twin.swim_to(edit self, tick: Int) {
   @wait_for_page()
 }
 
+pub fn Twin.swim_to_the_results(edit self) {
+  @swim_to(9000)
+  wait(1300ms)
+}
+
 // Holds F for this much real time. A frame has to be within 50 ms to be hurried in full.
 pub fn Twin.hurry_for(edit self, time: Duration) {
   @wait_for_page()
@@ -78,6 +85,16 @@ pub fn Twin.press_on(edit self, ticks: [Int]) {
     @swim_to(tick)
     @press()
   }
+}
+
+pub fn Twin.press_z(edit self) {
+  @tab.press("z")
+  @wind_back()
+}
+
+pub fn Twin.press_r(edit self) {
+  @tab.press("r")
+  @start_over()
 }
 
 // These two do to the twin what the test has just done to the page, by a key or a button.
@@ -149,4 +166,15 @@ pub fn Twin.camera(self) -> Camera {
 pub fn Twin.in_sea(self, point: Vector) -> TestColor {
   pixel = @camera().on_screen(point)
   @tab.color_at(css("#sea"), pixel.x, pixel.y)
+}
+
+// The pilot's presses in Rose Arches.
+pub const pilots_presses = [266, 406, 798, 994, 1498, 2002, 2282, 2590, 3206, 3430]
+
+// The pilot's first four presses catch two pearls, and by 33 s the third has been missed.
+pub fn after_a_miss(screen: (Int, Int) = (1280, 800)) -> Twin {
+  var twin = Twin(:arches, screen: screen)
+  twin.press_on(pilots_presses[..4])
+  twin.swim_to(1980)
+  twin
 }
