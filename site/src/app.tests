@@ -1,11 +1,13 @@
-import test_tabs { css, open_blank_tab, open_tab, wait }
-import ./testing/steps { dive_into }
+import test_tabs { css, wait }
+import ./rules/waters { Waters }
+import ./testing/screens { laptop, tiny, use_a_touch_screen }
+import ./testing/steps { dive_into, open_menu }
 import ./testing/words { counts, message, order }
 
 with test_tabs
 
 test "the menu lists every reef, and Space dives into the first" {
-  tab = open_tab("/")
+  tab = open_menu(laptop)
   expect tab.texts(css(".reef strong"))
     == ["Glass Lagoon", "Kelp Gardens", "Rose Arches", "Ember Vents", "Lantern Grotto", "Uncharted"]
   tab.press("space")
@@ -14,7 +16,7 @@ test "the menu lists every reef, and Space dives into the first" {
 
 test "each way of pressing is one press, of the chamber that the valve is in" {
   set_time_limit(120s)
-  tab = dive_into("Rose Arches")
+  tab = dive_into(:arches)
   expect order(tab) == "Drain 7"
   match each("space", "enter", "sea", "dial", "order") {
     "sea" => tab.click(css("#sea"))
@@ -29,8 +31,8 @@ test "each way of pressing is one press, of the chamber that the valve is in" {
 }
 
 test "a wrong press is met with advice to undo it, and only the first reef slows down for that" {
-  (title, later) = each(("Glass Lagoon", "Flood 7"), ("Kelp Gardens", "Flood 6"))
-  tab = dive_into(title)
+  (waters, later) = each((Waters.lagoon, "Flood 7"), (Waters.kelp, "Flood 6"))
+  tab = dive_into(waters)
   tab.press("space")
   expect tab.is_visible("Press now, to get closer!")
   wait(500ms)
@@ -39,8 +41,7 @@ test "a wrong press is met with advice to undo it, and only the first reef slows
 
 test "a player who floats up is told that the pearl is lost, and then how to dive for the next" {
   set_time_limit(120s)
-  tab = dive_into("Glass Lagoon")
-  tab.resize(320, 200)
+  tab = dive_into(:lagoon, tiny)
   tab.press("space")
   while tab.count(css(".hud .pearl.missed")) == 0 {
     wait(500ms)
@@ -53,13 +54,13 @@ test "a player who floats up is told that the pearl is lost, and then how to div
 }
 
 test "no other key presses the valve" {
-  tab = dive_into("Rose Arches")
+  tab = dive_into(:arches)
   for key in ["a", "m", "up", "down", "left", "right", "shift", "7", "tab"] { tab.press(key) }
   expect order(tab) == "Drain 7" and counts(tab) == ["0 par 10", "0"]
 }
 
 test "a key that's held down is one press" {
-  tab = dive_into("Glass Lagoon")
+  tab = dive_into(:lagoon)
   key = each("space", "enter")
   tab.key_down(key)
   for _ in 0..3 { tab.key_repeat(key) }
@@ -68,8 +69,7 @@ test "a key that's held down is one press" {
 }
 
 test "a right click is no press, and nor is the second half of a double click on a reef" {
-  tab = open_tab("/")
-  tab.set_frame_rate(10)
+  tab = open_menu(laptop)
   tab.double_click("Dive into Glass Lagoon")
   wait(1400ms)
   for target in ["#sea", ".dial", ".order", ".gauges"] {
@@ -79,7 +79,7 @@ test "a right click is no press, and nor is the second half of a double click on
 }
 
 test "a pointer that's held down is one press, made as it goes down" {
-  tab = dive_into("Rose Arches")
+  tab = dive_into(:arches)
   tab.hover(css(each("#sea", ".dial")))
   tab.pointer_down()
   expect order(tab) == "Flood 7" and counts(tab) == ["1 par 10", "0"]
@@ -91,7 +91,7 @@ test "a pointer that's held down is one press, made as it goes down" {
 test "a dive stands still and takes no presses as it starts or resumes, and then does both" {
   set_time_limit(120s)
   (button, stillness) = each(("Start over", 1000ms), ("Resume", 400ms))
-  tab = dive_into("Rose Arches")
+  tab = dive_into(:arches)
   tab.click("Pause")
   tab.click(button)
   wait(stillness)
@@ -105,7 +105,7 @@ test "a dive stands still and takes no presses as it starts or resumes, and then
 }
 
 test "Space presses the valve even when the Pause button has the focus" {
-  tab = dive_into("Glass Lagoon")
+  tab = dive_into(:lagoon)
   tab.focus("Pause")
   tab.press("space")
   expect counts(tab) == ["1 par 7", "0"] and not tab.is_visible("Resume")
@@ -113,7 +113,7 @@ test "Space presses the valve even when the Pause button has the focus" {
 
 test "a pause stops the valve, and neither pausing nor resuming presses it" {
   set_time_limit(120s)
-  tab = dive_into("Glass Lagoon")
+  tab = dive_into(:lagoon)
   match each("button", "key", "leaving") {
     "button" => tab.click("Pause")
     "key" => tab.press("escape")
@@ -131,7 +131,7 @@ test "a pause stops the valve, and neither pausing nor resuming presses it" {
 }
 
 test "a dive stays paused while Escape is held down" {
-  tab = dive_into("Rose Arches")
+  tab = dive_into(:arches)
   tab.key_down("escape")
   wait(500ms)
   tab.key_repeat("escape")
@@ -141,7 +141,7 @@ test "a dive stays paused while Escape is held down" {
 
 test "however slowly the frames come, the valve is seen in every chamber" {
   set_time_limit(120s)
-  tab = dive_into("Rose Arches")
+  tab = dive_into(:arches)
   tab.set_frame_rate(1)
   var seen = List.filled(1, order(tab))
   for _ in 0..40 {
@@ -154,7 +154,7 @@ test "however slowly the frames come, the valve is seen in every chamber" {
 }
 
 test "starting over gives a new shell" {
-  tab = dive_into("Glass Lagoon")
+  tab = dive_into(:lagoon)
   tab.press("space")
   wait(1s)
   tab.press("r")
@@ -162,7 +162,7 @@ test "starting over gives a new shell" {
 }
 
 test "an uncharted reef stays the same for another try, and is new from the menu" {
-  tab = dive_into("Uncharted")
+  tab = dive_into(:uncharted)
   title = tab.texts(css("h1"))
   tab.click("Pause")
   tab.click("Start over")
@@ -174,16 +174,13 @@ test "an uncharted reef stays the same for another try, and is new from the menu
 }
 
 test "only the first reefs give advice" {
-  (title, advice) = each(("Kelp Gardens", 1), ("Rose Arches", 0))
-  expect dive_into(title).count(css(".message p")) == advice
+  (waters, advice) = each((Waters.kelp, 1), (Waters.arches, 0))
+  expect dive_into(waters).count(css(".message p")) == advice
 }
 
 test "a tap on a phone is one press" {
-  tab = open_blank_tab()
-  tab.add_touch_screen()
-  tab.resize(390, 800)
-  tab.set_frame_rate(10)
-  tab.visit("/")
+  use_a_touch_screen()
+  tab = open_menu((390, 800))
   tab.tap("Dive into Rose Arches")
   wait(1400ms)
   tab.tap("Press the valve")
@@ -191,7 +188,7 @@ test "a tap on a phone is one press" {
 }
 
 test "another tab's logbook is shown, and one that can't be read loads as empty" {
-  tab = open_tab("/")
+  tab = open_menu(laptop)
   tab.store(:local, "nautilus-logbook", `{"entries":{"kelp":{"pearls":3}}}`)
   expect tab.texts(css(".tally"))[..2] == ["0/4 pearls", "3/5 pearls"]
   tab.store(:local, "nautilus-logbook", "barnacles")
@@ -201,5 +198,5 @@ test "another tab's logbook is shown, and one that can't be read loads as empty"
 
 test "nothing breaks under random clicks and keys" {
   set_time_limit(120s)
-  dive_into("Uncharted").run_random_steps(40)
+  dive_into(:uncharted).run_random_steps(40)
 }

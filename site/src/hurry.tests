@@ -1,22 +1,15 @@
 // Hurrying, as a player does it. Unless a test says otherwise, it has 60 frames a second.
 import random
-import test_tabs { BrowserTab, css, open_blank_tab, open_tab, wait }
+import test_tabs { BrowserTab, css, wait }
 import ./rules/chart { Chart }
 import ./rules/session { Session }
 import ./rules/waters { Waters }
-import ./testing/steps { dive_into }
+import ./testing/screens { Screen, tiny, use_a_touch_screen }
+import ./testing/steps { dive_into, open_menu }
 import ./testing/twin { Twin, after_a_miss, pilots_presses }
 import ./testing/words { counts, dialogs, order, stars }
 
 with test_tabs
-
-// Opens a reef, whose dive is then at "Get ready".
-fn get_ready(waters: Waters = :arches, screen: (Int, Int) = (320, 200)) -> BrowserTab {
-  tab = open_tab("/")
-  tab.click("Dive into {waters.title}")
-  tab.resize(screen.0, screen.1)
-  tab
-}
 
 // Waits for the frame on which "Get ready" goes, and expects it to have lasted as long as ever.
 fn wait_until_moving(tab: BrowserTab, stillness: Duration = 1200ms) {
@@ -30,8 +23,9 @@ fn wait_until_moving(tab: BrowserTab, stillness: Duration = 1200ms) {
   panic("the dive didn't start")
 }
 
-fn under_way(screen: (Int, Int) = (320, 200)) -> BrowserTab {
-  tab = get_ready(screen: screen)
+// A dive in Rose Arches on its first moving frame, since these tests count its ticks.
+fn under_way(screen: Screen = tiny) -> BrowserTab {
+  tab = dive_into(:arches, screen, after: 0ms, frame_rate: 60)
   wait_until_moving(tab)
   tab
 }
@@ -65,7 +59,7 @@ fn expect_tick(tab: BrowserTab, tick: Int, pace: Int = 60, waters: Waters = :arc
 
 test "F held from Get ready swims 240 ticks in the first second, and 60 in one after it's let go" {
   set_time_limit(120s)
-  tab = get_ready()
+  tab = dive_into(:arches, tiny, after: 0ms, frame_rate: 60)
   tab.key_down("f")
   expect not is_lit(tab)
   wait_until_moving(tab)
@@ -101,7 +95,7 @@ test "the pilot's presses earn three stars with part of each gap hurried" {
 
 test "with Slow clockwork on, a second of F is 240 ticks, and the next second is 36" {
   set_time_limit(120s)
-  tab = get_ready()
+  tab = dive_into(:arches, tiny, after: 0ms, frame_rate: 60)
   tab.press("escape")
   tab.click("Slow clockwork, with more time to press")
   tab.click("Resume")
@@ -116,7 +110,7 @@ test "with Slow clockwork on, a second of F is 240 ticks, and the next second is
 
 test "Glass Lagoon doesn't slow down for its advice while F is held" {
   set_time_limit(120s)
-  tab = get_ready(:lagoon)
+  tab = dive_into(:lagoon, tiny, after: 0ms, frame_rate: 60)
   tab.key_down("f")
   wait_until_moving(tab)
   var was_urged = false
@@ -131,8 +125,7 @@ test "Glass Lagoon doesn't slow down for its advice while F is held" {
 
 test "the hurried pilot finishes in 15.6 s, the results wait a second, and the next dive is unhurried" {
   set_time_limit(300s)
-  tab = dive_into("Rose Arches")
-  tab.resize(320, 200)
+  tab = dive_into(:arches, tiny)
   wait(70s)
   tab.set_frame_rate(60)
   tab.click("Watch the pilot")
@@ -212,7 +205,7 @@ test "a context menu ends a hold of F, since the key could come up unheard" {
 test "F that goes down in the menu, the help or the pause doesn't hurry the dive that follows" {
   set_time_limit(120s)
   place = each("menu", "help", "pause")
-  tab = get_ready()
+  tab = dive_into(:arches, tiny, after: 0ms, frame_rate: 60)
   tab.press("escape")
   if place == "menu" { tab.click("All reefs") }
   if place == "help" { tab.click("How it works") }
@@ -229,9 +222,7 @@ test "F that goes down in the menu, the help or the pause doesn't hurry the dive
 
 test "F doesn't hurry the pilot behind the menu, which has no button for it" {
   set_time_limit(120s)
-  tab = open_tab("/")
-  tab.resize(320, 200)
-  tab.set_frame_rate(10)
+  tab = open_menu(tiny)
   tab.key_down("f")
   expect not tab.is_visible("Hurry")
 
@@ -260,7 +251,7 @@ test "however slowly the frames come, a hurried frame is 12 ticks, so no chamber
 
 test "a finger on any part of Hurry is no press, and doesn't keep another finger from pressing" {
   set_time_limit(180s)
-  open_blank_tab().add_touch_screen()
+  use_a_touch_screen()
   tab = under_way((320, 568))
   box = tab.bounding_box("Hurry")
   tab.finger_down("Hurry", each(4.0, box.width - 4.0), box.height / 2.0)
@@ -402,7 +393,7 @@ fn tap_beside(tab: BrowserTab, target: Str) {
 
 test "with a finger left on Hurry, another winds back twice, pauses and resumes" {
   set_time_limit(240s)
-  open_blank_tab().add_touch_screen()
+  use_a_touch_screen()
   tab = after_a_miss().tab
   tab.resize(320, 568)
   tab.finger_down("Hurry", 20.0, 20.0)

@@ -6,7 +6,7 @@ import ./paint/camera { Camera }
 import ./paint/numbers { place_numbers }
 import ./rules/vector { Vector }
 import ./testing/pixels { lane_of }
-import ./testing/screens { screens }
+import ./testing/screens { screens, tiny }
 import ./testing/steps { FixedAtlas, dive_into }
 import ./testing/twin { Twin }
 
@@ -132,8 +132,7 @@ test "on any screen, nothing covers a shell of any size at any depth"
   set_time_limit(240s)
 
   // This has the longest title, wide counts and the longest message.
-  tab = dive_into("Uncharted")
-  tab.resize(320, 200)
+  tab = dive_into(:uncharted, tiny)
   for _ in 0..20 { tab.press("space") }
   tab.press("escape")
   tab.click("Resume")

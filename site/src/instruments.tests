@@ -1,4 +1,4 @@
-import test_tabs { BrowserTab, css, open_tab, wait }
+import test_tabs { BrowserTab, css, wait }
 import ./rules/spiral { Chamber, chambers, spot }
 import ./testing/pixels { color_at }
 import ./testing/steps { dive_into }
@@ -12,7 +12,7 @@ test "the gauges give the lift and tilt of the flooded chambers" {
   set_time_limit(120s)
   (delay, shown_lift, shown_tilt) =
     each((0ms, "↑ 55%", "↑ 13°"), (500ms, "↓ 41%", "↓ 13°"), (1400ms, "↑ 26%", "↓ 9°"))
-  tab = dive_into("Rose Arches")
+  tab = dive_into(:arches)
   expect tab.texts(css(".gauges dd")) == ["↑ 1%", "↓ 3°"]
   wait(delay)
   tab.press("space")
@@ -47,11 +47,7 @@ fn fills_on_dial(tab: BrowserTab, degrees: F64) -> Text {
 
 test "the dial shows water and air where the physics has them, and tilts with the shell" {
   set_time_limit(120s)
-  tab = open_tab("/")
-  tab.resize(1500, 950)
-  tab.set_frame_rate(10)
-  tab.click("Dive into Rose Arches")
-  wait(200ms)
+  tab = dive_into(:arches, (1500, 950), after: 200ms)
   expect fills_on_dial(tab, 0.0) == "WaaWWaa"
 
   wait(1200ms)
@@ -63,8 +59,7 @@ test "the dial shows water and air where the physics has them, and tilts with th
 test "the chamber that's ringed on the dial is the one that a press would change" {
   set_time_limit(120s)
   (delay, place) = each((500ms, 1), (1400ms, 3))
-  tab = dive_into("Rose Arches")
-  tab.resize(1500, 950)
+  tab = dive_into(:arches, (1500, 950))
   wait(delay)
   expect order(tab).ends_with(" {7 - place}")
   ringed = [0, 1, 2, 3, 4].filter(it => on_dial(tab, spot(F64(it) + 0.5, 1.0), 2.5) == "#ff6b5e")

@@ -1,5 +1,6 @@
 import random
 import test_tabs { BrowserTab, css, wait }
+import ./testing/screens { tiny }
 import ./testing/steps { dive_into }
 import ./testing/words { counts, dialogs, is_new_dive, order }
 
@@ -18,7 +19,7 @@ fn hold_and_release(tab: BrowserTab, key: Str) {
 test "a key that's held from a dive into a pause leaves it paused" {
   set_time_limit(120s)
   key = each("escape", "space", "enter")
-  tab = dive_into("Rose Arches")
+  tab = dive_into(:arches)
   tab.key_down(key)
   tab.hide()
   tab.show()
@@ -29,8 +30,7 @@ test "a key that's held from a dive into a pause leaves it paused" {
 test "a key that's held over the finish leaves the results on show" {
   set_time_limit(180s)
   key = each("space", "enter")
-  tab = dive_into("Glass Lagoon")
-  tab.resize(320, 200)
+  tab = dive_into(:lagoon, tiny)
   tab.key_down(key)
 
   // That press floats the shell, and the lagoon slows down for each cue to dive again.
@@ -41,7 +41,7 @@ test "a key that's held over the finish leaves the results on show" {
 
 test "Escape closes one dialog each time that it goes down, however long it's held" {
   set_time_limit(120s)
-  tab = dive_into("Rose Arches")
+  tab = dive_into(:arches)
   tab.click("Pause")
   tab.click("How it works")
   for still_open in [1, 0] {
@@ -52,7 +52,7 @@ test "Escape closes one dialog each time that it goes down, however long it's he
 }
 
 test "Space still works a dialog's button when it's held on that button" {
-  tab = dive_into("Rose Arches")
+  tab = dive_into(:arches)
   tab.click("Pause")
   expect dialogs(tab) == ["Paused"]
   tab.key_down("space")
@@ -61,7 +61,7 @@ test "Space still works a dialog's button when it's held on that button" {
 }
 
 test "two fingers that land together are one press, and a later finger is another" {
-  tab = dive_into("Rose Arches")
+  tab = dive_into(:arches)
   expect order(tab) == "Drain 7"
   tab.finger_down(css("#sea"), 500.0, 300.0, finger: 1)
   tab.finger_down(css("#sea"), 560.0, 300.0, finger: 2)
@@ -73,7 +73,7 @@ test "two fingers that land together are one press, and a later finger is anothe
 }
 
 test "two mouse clicks that are 50 ms apart are two presses" {
-  tab = dive_into("Rose Arches")
+  tab = dive_into(:arches)
   tab.click(css("#sea"))
   wait(50ms)
   tab.click(css("#sea"))
@@ -94,8 +94,7 @@ fn land(tab: BrowserTab, target: Str, finger: Int?) {
 
 test "in any run of fingers and clicks, all press but a finger just after one that pressed" {
   set_time_limit(180s)
-  tab = dive_into("Rose Arches")
-  tab.resize(320, 400)
+  tab = dive_into(:arches, (320, 400))
 
   // The 100 ms are real time, which is then not the dive's own.
   tab.click("Pause")
@@ -128,7 +127,7 @@ test "in any run of fingers and clicks, all press but a finger just after one th
 }
 
 test "with Ctrl or Alt held no key or click is a press, and with Shift it is" {
-  tab = dive_into("Rose Arches")
+  tab = dive_into(:arches)
   expect tab.is_focused("Press the valve")
   for keys in ["ctrl+space", "alt+space", "ctrl+enter"] { tab.press(keys) }
   tab.key_down("ctrl")
@@ -142,8 +141,7 @@ test "with Ctrl or Alt held no key or click is a press, and with Shift it is" {
 // A test's finger carries no held keys, so taps are left to the claim.
 test "every key and click presses with Shift held, and none with Ctrl, Alt or Command" {
   set_time_limit(180s)
-  tab = dive_into("Rose Arches")
-  tab.resize(320, 400)
+  tab = dive_into(:arches, (320, 400))
   var presses = 0
   for held in ["ctrl", "alt", "meta", "ctrl shift", "alt shift", "meta shift", "shift"] {
     for key in held.split(' ') { tab.key_down(key) }
@@ -159,8 +157,7 @@ test "every key and click presses with Shift held, and none with Ctrl, Alt or Co
 }
 
 test "Ctrl+Space is no press even if Ctrl is let go first" {
-  tab = dive_into("Rose Arches")
-  tab.resize(320, 200)
+  tab = dive_into(:arches, tiny)
   tab.key_down("ctrl")
   tab.key_down("space")
   tab.key_up("ctrl")
@@ -169,7 +166,7 @@ test "Ctrl+Space is no press even if Ctrl is let go first" {
 }
 
 test "in the pause, M works the sound and R starts over, but not while the help is open" {
-  tab = dive_into("Rose Arches")
+  tab = dive_into(:arches)
   tab.press("space")
   tab.press("escape")
   tab.press("m")
@@ -208,8 +205,7 @@ fn expect_r_works(tab: BrowserTab) {
 
 test "R and M each act once, at any point of a dive and wherever the pause has its focus" {
   set_time_limit(180s)
-  tab = dive_into("Rose Arches")
-  tab.resize(400, 400)
+  tab = dive_into(:arches, (400, 400))
   for place in ["swimming", "resuming", "Resume", "All reefs", "Sound", "How it works", "heading"] {
     if place != "swimming" { tab.press("escape") }
     match place {
@@ -226,8 +222,7 @@ test "R and M each act once, at any point of a dive and wherever the pause has i
 
 test "R and M each act once in the results, of the player's dive or the pilot's" {
   set_time_limit(240s)
-  tab = dive_into("Rose Arches")
-  tab.resize(320, 200)
+  tab = dive_into(:arches, tiny)
   wait(70s)
   expect dialogs(tab) == ["The reef keeps its pearls"]
   if each(false, true) {
@@ -249,7 +244,7 @@ test "R and M each act once in the results, of the player's dive or the pilot's"
 test "R, M and Z do nothing in the menu or the help" {
   set_time_limit(120s)
   place = each("menu", "menu's help", "pause's help")
-  tab = dive_into("Rose Arches")
+  tab = dive_into(:arches)
   tab.press("escape")
   if place != "pause's help" { tab.click("All reefs") }
   if place != "menu" { tab.click("How it works") }

@@ -1,6 +1,7 @@
-import test_tabs { BrowserTab, css, open_blank_tab, open_tab, wait }
-import ./testing/screens { screens }
-import ./testing/steps { dive_into }
+import test_tabs { BrowserTab, css, wait }
+import ./rules/waters { Waters }
+import ./testing/screens { screens, shrink, tiny, use_a_touch_screen }
+import ./testing/steps { dive_into, open_menu }
 import ./testing/twin { after_a_miss }
 
 with test_tabs
@@ -19,9 +20,7 @@ fn expect_apart(tab: BrowserTab, selector: Str, width: Int, height: Int, least: 
 test "the menu and the instruments fit a phone, a tablet and a laptop" {
   set_time_limit(120s)
   (width, height) = each((360, 740), (740, 360), (768, 1024), (1280, 720))
-  tab = open_tab("/")
-  tab.set_frame_rate(10)
-  tab.resize(width, height)
+  tab = open_menu((width, height))
   expect_apart(tab, "h1, .pitch, .reef", width, height)
   tab.click("Dive into Uncharted")
   wait(200ms)
@@ -35,10 +34,7 @@ test "the menu and the instruments fit a phone, a tablet and a laptop" {
 }
 
 test "the dial is in the middle of a small phone's screen" {
-  tab = open_tab("/")
-  tab.set_frame_rate(10)
-  tab.resize(320, 568)
-  tab.click("Dive into Glass Lagoon")
+  tab = dive_into(:lagoon, (320, 568), after: 0ms)
   dial = tab.bounding_box(css(".dial"))
   expect (dial.x + dial.width / 2.0).is_near(160.0, 0.5)
 }
@@ -61,14 +57,9 @@ fn expect_controls_fit(tab: BrowserTab, width: Int, height: Int, least: Int = 0)
 
 test "on any screen, each of a dive's controls is whole and clear of the others" {
   set_time_limit(240s)
-  (title, presses) = each(("Lantern Grotto", 15), ("Uncharted", 101))
-  tab = open_blank_tab()
-  tab.add_touch_screen()
-  tab.resize(320, 200)
-  tab.set_frame_rate(10)
-  tab.visit("/")
-  tab.click("Dive into {title}")
-  wait(1400ms)
+  (waters, presses) = each((Waters.grotto, 15), (Waters.uncharted, 101))
+  use_a_touch_screen()
+  tab = dive_into(waters, tiny)
   for _ in 0..presses { tab.press("space") }
 
   // Resuming brings the longest message back.
@@ -83,8 +74,7 @@ test "on any screen, each of a dive's controls is whole and clear of the others"
 
 test "on any screen, so is each control of the pilot's dive" {
   set_time_limit(240s)
-  tab = dive_into("Glass Lagoon")
-  tab.resize(320, 200)
+  tab = dive_into(:lagoon, tiny)
   wait(55s)
   tab.click("Watch the pilot")
   for (width, height) in screens {
@@ -104,12 +94,12 @@ fn expect_dialog_fits(tab: BrowserTab) {
     }
   }
 
-  tab.resize(320, 200)
+  shrink(tab)
 }
 
 test "on a touch screen, the pause and the results fit with a button to wind back" {
   set_time_limit(240s)
-  open_blank_tab().add_touch_screen()
+  use_a_touch_screen()
   var twin = after_a_miss()
   twin.tab.press("escape")
   expect_dialog_fits(twin.tab)

@@ -3,6 +3,7 @@ import ./rules/chart { Chart }
 import ./rules/pilot { Route }
 import ./rules/vector { Vector }
 import ./testing/pixels { on_chart }
+import ./testing/screens { tiny }
 import ./testing/steps { dive_into }
 import ./testing/words { counts, stars }
 
@@ -29,7 +30,7 @@ fn follow_the_advice(tab: BrowserTab) -> Int {
 
 test "doing as the page says clears the first reef, and the logbook remembers" {
   set_time_limit(180s)
-  tab = dive_into("Glass Lagoon")
+  tab = dive_into(:lagoon)
   presses = follow_the_advice(tab)
   expect tab.texts(css(".results h2")) == ["Like clockwork"]
   expect tab.is_visible("4 of 4 pearls in Glass Lagoon, and a shell of 11 chambers.")
@@ -48,8 +49,7 @@ test "doing as the page says clears the first reef, and the logbook remembers" {
 
 test "a poor dive takes nothing from the logbook, even one that another tab has just written" {
   set_time_limit(180s)
-  tab = dive_into("Glass Lagoon")
-  tab.resize(400, 300)
+  tab = dive_into(:lagoon, (400, 300))
   tab.store(:local, "nautilus-logbook", `{"entries":{"lagoon":{"pearls":4,"every_pearl":true}}}`)
   wait(500ms)
   tab.press("space")
@@ -62,7 +62,7 @@ test "a poor dive takes nothing from the logbook, even one that another tab has 
 
 test "a shell that sinks earns nothing, and nor does watching the pilot" {
   set_time_limit(180s)
-  tab = dive_into("Glass Lagoon")
+  tab = dive_into(:lagoon)
   wait(500ms)
   tab.press("space")
   wait(50s)
@@ -103,8 +103,7 @@ fn drift_to_the_finish(tab: BrowserTab) {
 
 test "Space that comes just after the finish doesn't throw the results away" {
   set_time_limit(180s)
-  tab = dive_into("Glass Lagoon")
-  tab.resize(320, 200)
+  tab = dive_into(:lagoon, tiny)
   drift_to_the_finish(tab)
   tab.press("space")
   wait(2s)
@@ -114,8 +113,7 @@ test "Space that comes just after the finish doesn't throw the results away" {
 // A person can take most of a second to see that the dive is over, and to stop pressing.
 test "no way of pressing the valve does anything for a while after the finish" {
   set_time_limit(180s)
-  tab = dive_into("Glass Lagoon")
-  tab.resize(320, 200)
+  tab = dive_into(:lagoon, tiny)
   (way, pointer) = (each("pointer", "space", "enter"), Vector { x: 200.0, y: 142.0 })
   tab.point_at(css("#sea"), pointer.x, pointer.y)
   drift_to_the_finish(tab)

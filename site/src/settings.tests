@@ -5,7 +5,7 @@ import ./testing/words { counts, order }
 with test_tabs
 
 test "the button, the key and the switch all work one sound setting, which is remembered" {
-  tab = dive_into("Rose Arches")
+  tab = dive_into(:arches)
   tab.click("Mute")
   tab.press("m")
   expect tab.is_visible("Mute")
@@ -20,7 +20,7 @@ test "the button, the key and the switch all work one sound setting, which is re
 
 test "slow clockwork takes the valve past fewer chambers in the same time" {
   (is_slowed, reached) = each((false, "Flood 2"), (true, "Drain 4"))
-  tab = dive_into("Rose Arches")
+  tab = dive_into(:arches)
   tab.click("Pause")
   if is_slowed { tab.click("Slow clockwork, with more time to press") }
   tab.click("Resume")

@@ -16,7 +16,7 @@ QuietSpeaker is Speaker {
 test "with the sound off no tone is started, and with it on a press starts one"
     with test_tabs, Speaker = QuietSpeaker {} {
   set_time_limit(120s)
-  tab = dive_into("Rose Arches")
+  tab = dive_into(:arches)
   tab.click("Mute")
   heard = Speaker.start.calls.size
   tab.press("space")

@@ -1,5 +1,6 @@
 // Taps on the buttons while another finger is down.
-import test_tabs { BrowserTab, css, open_blank_tab, wait }
+import test_tabs { BrowserTab, css, wait }
+import ./testing/screens { laptop, shrink, use_a_touch_screen }
 import ./testing/steps { dive_into }
 import ./testing/twin { after_a_miss }
 import ./testing/words { counts, dialogs }
@@ -25,16 +26,16 @@ const tour: List<Text> = [
 // What the page shows after each tap of the tour, with a finger left on `resting` all the while.
 fn seen_on_tour(resting: Str?) -> List<Text> {
   tab = after_a_miss().tab
-  tab.resize(1280, 800)
+  tab.resize(laptop.0, laptop.1)
   if resting is some(target) { finger_on(tab, target, 1) }
   var seen = List<Text>()
   for control in tour {
     if control == "…" {
-      tab.resize(320, 200)
+      shrink(tab)
       tab.key_down("f")
       wait(38s)
       tab.key_up("f")
-      tab.resize(1280, 800)
+      tab.resize(laptop.0, laptop.1)
       continue
     }
 
@@ -54,20 +55,14 @@ fn seen_on_tour(resting: Str?) -> List<Text> {
 
 test "beside a finger that stays on Hurry, a tap on any control does just what it does alone" {
   set_time_limit(400s)
-  open_blank_tab().add_touch_screen()
+  use_a_touch_screen()
   expect seen_on_tour("Hurry") == seen_on_tour(none)
-}
-
-fn on_a_touch_screen() -> BrowserTab {
-  open_blank_tab().add_touch_screen()
-  tab = dive_into("Rose Arches")
-  tab.resize(568, 320)
-  tab
 }
 
 test "a tap works once, whichever finger lands or lifts first, and wherever the other one rests" {
   set_time_limit(240s)
-  tab = on_a_touch_screen()
+  use_a_touch_screen()
+  tab = dive_into(:arches, (568, 320))
   for resting in ["Hurry", "Press the valve"] {
     for (does_tap_land_first, first_up) in [(false, 1), (false, 2), (true, 1), (true, 2)] {
       (before, after) = if tab.is_visible("Mute") { ("Mute", "Unmute") } else { ("Unmute", "Mute") }
@@ -89,7 +84,8 @@ test "a tap works once, whichever finger lands or lifts first, and wherever the 
 
 test "a finger that slides off a button, or lifts from one that it didn't land on, is no tap" {
   set_time_limit(120s)
-  tab = on_a_touch_screen()
+  use_a_touch_screen()
+  tab = dive_into(:arches, (568, 320))
   finger_on(tab, "Hurry", 1)
   finger_on(tab, "Pause", 2)
   tab.finger_move("Pause", -100.0, 100.0, finger: 2)
@@ -105,7 +101,8 @@ test "a finger that slides off a button, or lifts from one that it didn't land o
 
 test "fingers that land together are one press, even if one of them is on the way back" {
   set_time_limit(120s)
-  tab = on_a_touch_screen()
+  use_a_touch_screen()
+  tab = dive_into(:arches, (568, 320))
   finger_on(tab, "Press the valve", 1)
   finger_on(tab, "Back to the start", 2)
   tab.finger_up(finger: 2)

@@ -1,8 +1,9 @@
 // Winding back, as a player does it. Every dive here is in Rose Arches.
-import test_tabs { BrowserTab, css, open_tab, wait }
+import test_tabs { BrowserTab, css, wait }
 import ./rules/vector { Vector }
 import ./testing/pixels { on_chart }
-import ./testing/steps { dive_into }
+import ./testing/screens { laptop, shrink, tiny }
+import ./testing/steps { dive_into, open_menu }
 import ./testing/twin { Twin, after_a_miss, pilots_presses }
 import ./testing/words { counts, dialogs, is_new_dive, message, order, pearls, stars }
 
@@ -56,12 +57,12 @@ test "Z goes back to the last pearl, and the dive from there earns the first sta
   expect is_charted(twin, twin.session.track[1950]) and not is_charted(twin, given_up)
 
   // A page that's loaded afresh has what was saved.
-  menu = open_tab("/")
+  menu = open_menu(laptop)
   expect menu.texts(css(".reef-arches .tally")) == ["6/6 pearls"]
   expect menu.count(css(".earned")) == 1
   menu.close()
 
-  tab.resize(320, 200)
+  shrink(tab)
   tab.click("Dive again")
   twin.start_over()
   expect_three_stars(edit twin)
@@ -228,8 +229,7 @@ test "with no bookmark the button starts over, and neither the pause nor the res
 
 test "the pilot's dive, its pause and its results have no button, and Z does nothing" {
   set_time_limit(300s)
-  tab = dive_into("Rose Arches")
-  tab.resize(320, 200)
+  tab = dive_into(:arches, tiny)
   wait(70s)
   tab.click("Watch the pilot")
   for place in ["dive", "pause", "results"] {

@@ -1,5 +1,7 @@
-import test_tabs { BoundingBox, BrowserTab, css, open_tab, wait }
+import test_tabs { BoundingBox, BrowserTab, css, wait }
 import ../testing/pixels { color_at, lane_of }
+import ../testing/screens { laptop, shrink }
+import ../testing/steps { dive_into, open_menu }
 import ../testing/twin { Twin }
 
 with test_tabs
@@ -26,18 +28,9 @@ fn has_pearl(tab: BrowserTab, y: F64) -> Bool {
   })
 }
 
-fn open_on(width: Int, height: Int) -> BrowserTab {
-  tab = open_tab("/")
-  tab.resize(width, height)
-  tab.set_frame_rate(10)
-  tab
-}
-
 test "on an upright phone, the first pearl is marked at the edge until it's in sight" {
   set_time_limit(120s)
-  tab = open_on(390, 800)
-  tab.click("Dive into Rose Arches")
-  wait(200ms)
+  tab = dive_into(:arches, (390, 800), after: 200ms)
   expect marker(tab) is some(y) and y.is_near(264.0, 1.5)
   expect not has_pearl(tab, 264.0)
   wait(5s)
@@ -46,9 +39,7 @@ test "on an upright phone, the first pearl is marked at the edge until it's in s
 
 test "on a laptop, the first pearl is in sight from the start, and isn't marked" {
   set_time_limit(120s)
-  tab = open_on(1280, 800)
-  tab.click("Dive into Rose Arches")
-  wait(200ms)
+  tab = dive_into(:arches, laptop, after: 200ms)
   expect has_pearl(tab, 339.0) and marker(tab) is none
 }
 
@@ -87,11 +78,11 @@ test "the pilot's dive has the marker, but not behind the menu" {
   set_time_limit(180s)
 
   // The menu opens on the start of the same dive.
-  tab = open_on(390, 800)
+  tab = open_menu((390, 800))
   wait(200ms)
   expect marker(tab) is none
   tab.click("Dive into Glass Lagoon")
-  tab.resize(320, 200)
+  shrink(tab)
   wait(55s)
   tab.click("Watch the pilot")
   tab.resize(390, 800)
@@ -101,8 +92,7 @@ test "the pilot's dive has the marker, but not behind the menu" {
 
 test "on an upright phone, nothing covers the marker at any depth that a pearl can have" {
   (width, height) = each((320, 568), (360, 640), (390, 800))
-  tab = open_on(width, height)
-  tab.click("Dive into Rose Arches")
+  tab = dive_into(:arches, (width, height), after: 0ms)
   (screen, lane) = (Vector { x: F64(width), y: F64(height) }, lane_of(tab))
   covers = tab.bounding_boxes(css(".hud > *, .message p, .instruments, .hurry"))
   for shell in [Vector { y: 14.0 }, Vector { y: 400.0 }, Vector { y: 822.0 }] {

@@ -1,4 +1,4 @@
-import test_tabs { BrowserTab, TestColor, css, open_tab, wait }
+import test_tabs { BrowserTab, TestColor, css }
 import ../game { Atlas }
 import ../rules/dive { start }
 import ../rules/shell { Fill }
@@ -6,7 +6,7 @@ import ../rules/spiral { Chamber, chambers }
 import ../rules/waters { Waters }
 import ../testing/digits { digit_at }
 import ../testing/pixels { first_camera }
-import ../testing/steps { FixedAtlas }
+import ../testing/steps { FixedAtlas, dive_into }
 import ../testing/twin { Twin }
 import ../testing/words { counts }
 
@@ -166,12 +166,7 @@ test "on a phone, the ring stands out from the water of every reef"
     with Atlas = FixedAtlas { number: Waters.uncharted.seed } {
   set_time_limit(120s)
   waters = Waters.all[each(0..Waters.all.size)]
-  tab = open_tab("/")
-  tab.resize(320, 568, pixel_ratio: 2.0)
-  tab.set_frame_rate(10)
-  tab.click("Dive into {waters.title}")
-  wait(200ms)
-
+  tab = dive_into(waters, (320, 568), after: 200ms, pixel_ratio: 2.0)
   camera = first_camera(tab, waters)
 
   // The forecast's lines leave from the bow, and hide the water there.

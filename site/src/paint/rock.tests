@@ -1,12 +1,12 @@
 // The rock that's seen is the rock that's scraped.
 import random
-import test_tabs { TestColor, css, open_tab, wait }
+import test_tabs { TestColor, css }
 import ../game { Atlas }
 import ../rules/chart { Chart }
 import ../rules/dive { Dive }
 import ../rules/waters { Waters, uncharted_reefs }
 import ../testing/pixels { first_camera }
-import ../testing/steps { FixedAtlas }
+import ../testing/steps { FixedAtlas, dive_into }
 import ../testing/twin { Twin }
 import ../testing/words { counts }
 import ./colors { colors_of }
@@ -53,11 +53,7 @@ test "in every reef, the rock's edge is painted where it stops the shell, corner
     with test_tabs, Atlas = FixedAtlas { number: Waters.uncharted.seed } {
   set_time_limit(240s)
   waters = each(Waters.all)
-  tab = open_tab("/")
-  tab.set_frame_rate(10)
-  tab.click("Dive into {waters.title}")
-  tab.resize(3200, 1000)
-  wait(100ms)
+  tab = dive_into(waters, (3200, 1000), after: 100ms)
 
   (camera, chart) = (first_camera(tab, waters), Chart.survey(waters, waters.seed))
   var astray = List<F64>(), seen = 0

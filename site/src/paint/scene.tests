@@ -1,18 +1,16 @@
-import test_tabs { css, open_tab, wait }
+import test_tabs { css }
 import ../rules/chart { Chart }
 import ../rules/dive { Fate, start }
 import ../rules/pilot { Route }
 import ../rules/vector { Vector }
 import ../testing/pixels { color_at, lane_of }
+import ../testing/screens { laptop }
+import ../testing/steps { dive_into }
 import ../testing/twin { Twin }
 
 test "the sea shows the pearl, the rock, and where a press would lead" with test_tabs {
   set_time_limit(120s)
-  tab = open_tab("/")
-  tab.resize(1280, 800)
-  tab.set_frame_rate(10)
-  tab.click("Dive into Glass Lagoon")
-  wait(200ms)
+  tab = dive_into(:lagoon, laptop, after: 200ms)
 
   // The dive hasn't begun, and on a screen of this size a unit of the sea is one pixel.
   reef = Chart.survey(:lagoon, 1).reef()

@@ -1,14 +1,36 @@
-// Steps that the page tests share.
+// Opening the page, and playing it.
 import test_tabs { BrowserTab, open_tab, wait }
 import ../game { Atlas }
+import ../rules/waters { Waters }
+import ./screens { Screen }
 
-// Opens a reef, and waits until its dive has just begun. The frames are few, so tests are quick.
-pub fn dive_into(title: Str) -> BrowserTab {
+// A test is quicker with few pixels and few frames.
+const usual_screen = (900, 560)
+const usual_frame_rate = 10
+
+pub fn open_menu(
+  screen: Screen = usual_screen,
+  frame_rate: Int = usual_frame_rate,
+  pixel_ratio: F64 = 1.0,
+) -> BrowserTab {
   tab = open_tab("/")
-  tab.resize(900, 560)
-  tab.set_frame_rate(10)
-  tab.click("Dive into {title}")
-  wait(1400ms)
+  tab.resize(screen.0, screen.1, pixel_ratio: pixel_ratio)
+  tab.set_frame_rate(frame_rate)
+  tab
+}
+
+// Opens the page, chooses a reef, and returns `after` this long. "Get ready" lasts 1200 ms, so the
+// dive has usually just begun to move.
+pub fn dive_into(
+  waters: Waters,
+  screen: Screen = usual_screen,
+  after: Duration = 1400ms,
+  frame_rate: Int = usual_frame_rate,
+  pixel_ratio: F64 = 1.0,
+) -> BrowserTab {
+  tab = open_menu(screen, frame_rate, pixel_ratio)
+  tab.click("Dive into {waters.title}")
+  if after > 0ms { wait(after) }
   tab
 }
 

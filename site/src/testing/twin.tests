@@ -10,6 +10,7 @@ import ../rules/vector { Vector }
 import ../rules/waters { Waters }
 import ../scenery { Scenery }
 import ./pixels { lane_of }
+import ./screens { Screen, laptop, shrink }
 import ./steps { dive_into }
 import ./words { order }
 
@@ -18,7 +19,7 @@ pub type Twin {
   pub readonly session: Session,
   scenery: Scenery,
   // The size of the window that it's looked at in.
-  screen: (Int, Int),
+  screen: Screen,
   lane: Rect,
   // How far the page is behind. One long wait is much quicker than many short ones.
   lead: Duration = 0ms,
@@ -26,16 +27,12 @@ pub type Twin {
 
 // The grotto has all eight pearls, dark water, and no guide to change the pace. An uncharted reef
 // needs its `number`, and a FixedAtlas that gives the page the same one.
-pub fn Twin.new(
-  waters: Waters = :grotto,
-  screen: (Int, Int) = (1280, 800),
-  number: Int? = none,
-) -> Twin {
+pub fn Twin.new(waters: Waters = :grotto, screen: Screen = laptop, number: Int? = none) -> Twin {
   session = Session(Frozen.of(Chart.survey(waters, number else waters.seed)), :player)
-  tab = dive_into(waters.title)
+  tab = dive_into(waters)
   tab.resize(screen.0, screen.1)
   var twin = Twin { tab, session, scenery: Scenery(session), screen, lane: lane_of(tab) }
-  twin.tab.resize(320, 200)
+  shrink(twin.tab)
 
   // The two are set in step by the frame on which the valve first moves.
   while order(twin.tab) == "Drain 7" { wait(100ms) }
@@ -119,14 +116,14 @@ fn Twin.wait_for_page(edit self) {
   expect order(@tab) == "{verb} {shell.fills.size - shell.valve}"
 }
 
-// Runs one frame in the full window. It's otherwise kept small, since that's quicker to paint.
+// Runs one frame in the full window, which is otherwise kept tiny.
 pub fn Twin.look(edit self, at: fn(Twin), pixel_ratio: F64 = 1.0) {
   @wait_for_page()
   @tab.resize(@screen.0, @screen.1, pixel_ratio: pixel_ratio)
   @run_frame()
   @wait_for_page()
   at(self)
-  @tab.resize(320, 200)
+  shrink(@tab)
 }
 
 // The same for a dive that's standing still.
@@ -134,7 +131,7 @@ pub fn Twin.look_while_still(self, at: fn(Twin)) {
   @tab.resize(@screen.0, @screen.1)
   wait(100ms)
   at(self)
-  @tab.resize(320, 200)
+  shrink(@tab)
 }
 
 pub fn Twin.press(edit self) {
@@ -172,7 +169,7 @@ pub fn Twin.in_sea(self, point: Vector) -> TestColor {
 pub const pilots_presses = [266, 406, 798, 994, 1498, 2002, 2282, 2590, 3206, 3430]
 
 // The pilot's first four presses catch two pearls, and by 33 s the third has been missed.
-pub fn after_a_miss(screen: (Int, Int) = (1280, 800)) -> Twin {
+pub fn after_a_miss(screen: Screen = laptop) -> Twin {
   var twin = Twin(:arches, screen: screen)
   twin.press_on(pilots_presses[..4])
   twin.swim_to(1980)
