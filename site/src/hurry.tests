@@ -5,7 +5,7 @@ import ./rules/chart { Chart }
 import ./rules/session { Session }
 import ./rules/waters { Waters }
 import ./testing/screens { Screen, tiny, use_a_touch_screen }
-import ./testing/steps { dive_into, open_menu }
+import ./testing/steps { dive_into, finger_on, open_menu, tap_beside }
 import ./testing/twin { Twin, after_a_miss, pilots_presses }
 import ./testing/words { counts, dialogs, order, stars }
 
@@ -275,8 +275,8 @@ test "while a finger holds Hurry, another works Mute, Pause or the way back, onc
   tab = after_a_miss().tab
   tab.resize(568, 320)
   for button in ["Mute", "Pause", "Back to pearl 2"] {
-    tab.finger_down("Hurry", 20.0, 20.0)
-    tab.finger_down(button, 20.0, 20.0, finger: 2)
+    finger_on(tab, "Hurry")
+    finger_on(tab, button, finger: 2)
     expect is_lit(tab)
     tab.finger_up(finger: 2)
     if button == "Mute" { expect tab.is_visible("Unmute") and is_lit(tab) }
@@ -294,7 +294,7 @@ test "while a finger holds Hurry, another works Mute, Pause or the way back, onc
   tab.key_down("f")
   tab.hover("Hurry")
   tab.pointer_down()
-  tab.finger_down("Unmute", 20.0, 20.0)
+  finger_on(tab, "Unmute")
   tab.finger_up()
   expect tab.is_visible("Mute")
 }
@@ -360,7 +360,7 @@ test "in any run of F, the mouse and two fingers, Hurry is lit just while one of
           tab.hover("Hurry")
           tab.pointer_down()
         }
-        finger => tab.finger_down("Hurry", 20.0 * F64(finger), 20.0, finger: finger)
+        finger => finger_on(tab, "Hurry", finger: finger, aside: -10.0 * F64(finger))
       }
     }
 
@@ -374,7 +374,7 @@ test "in any run of F, the mouse and two fingers, Hurry is lit just while one of
 test "a touch that's interrupted ends its hold, and a click with Ctrl begins none" {
   set_time_limit(120s)
   tab = under_way((320, 568))
-  tab.finger_down("Hurry", 20.0, 20.0)
+  finger_on(tab, "Hurry")
   expect is_lit(tab)
   tab.cancel_touch()
   expect not is_lit(tab)
@@ -384,19 +384,12 @@ test "a touch that's interrupted ends its hold, and a click with Ctrl begins non
   expect not is_hurrying(tab)
 }
 
-// A second finger's tap on the middle of a control.
-fn tap_beside(tab: BrowserTab, target: Str) {
-  box = tab.bounding_box(target)
-  tab.finger_down(target, box.width / 2.0, box.height / 2.0, finger: 2)
-  tab.finger_up(finger: 2)
-}
-
 test "with a finger left on Hurry, another winds back twice, pauses and resumes" {
   set_time_limit(240s)
   use_a_touch_screen()
   tab = after_a_miss().tab
   tab.resize(320, 568)
-  tab.finger_down("Hurry", 20.0, 20.0)
+  finger_on(tab, "Hurry")
   tap_beside(tab, "Back to pearl 2")
   tap_beside(tab, "Back to pearl 1")
   expect tab.is_visible("Back at pearl 1. Get ready.") and counts(tab)[0] == "2 par 10"
@@ -410,6 +403,6 @@ test "with a finger left on Hurry, another winds back twice, pauses and resumes"
 
   // It takes a fresh hold to hurry again.
   tab.finger_up()
-  tab.finger_down("Hurry", 20.0, 20.0)
+  finger_on(tab, "Hurry")
   expect is_hurrying(tab)
 }

@@ -1,7 +1,7 @@
 import random
 import test_tabs { BrowserTab, css, wait }
 import ./testing/screens { tiny }
-import ./testing/steps { dive_into }
+import ./testing/steps { dive_into, finger_on }
 import ./testing/words { counts, dialogs, is_new_dive, order }
 
 with test_tabs
@@ -80,18 +80,6 @@ test "two mouse clicks that are 50 ms apart are two presses" {
   expect counts(tab) == ["2 par 10", "0"]
 }
 
-// Puts a finger down beside any that are there already, or clicks the mouse.
-fn land(tab: BrowserTab, target: Str, finger: Int?) {
-  match finger {
-    some(number) => {
-      box = tab.bounding_box(css(target))
-      (x, y) = (box.width / 2.0 - 10.0 * F64(number), box.height / 2.0)
-      tab.finger_down(css(target), x, y, finger: number)
-    }
-    none => tab.click(css(target))
-  }
-}
-
 test "in any run of fingers and clicks, all press but a finger just after one that pressed" {
   set_time_limit(180s)
   tab = dive_into(:arches, (320, 400))
@@ -111,12 +99,15 @@ test "in any run of fingers and clicks, all press but a finger just after one th
     since_finger += gap
 
     finger = if is_early or rng.below(4) > 0 { some(1 + rng.below(3)) } else { none }
+    target = css(["#sea", ".dial", ".order", ".gauges"][rng.below(4)])
     if finger is some(number) {
       if down.has(number) { tab.finger_up(finger: number) }
       down.add(number)
+      finger_on(tab, target, finger: number, aside: -10.0 * F64(number))
+    } else {
+      tab.click(target)
     }
 
-    land(tab, ["#sea", ".dial", ".order", ".gauges"][rng.below(4)], finger)
     if not tab.screen().contains("Get ready") and (finger is none or since_finger > 100ms) {
       presses += 1
       if finger is not none { since_finger = 0ms }

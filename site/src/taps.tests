@@ -1,16 +1,11 @@
 // Taps on the buttons while another finger is down.
-import test_tabs { BrowserTab, css, wait }
+import test_tabs { css, wait }
 import ./testing/screens { laptop, shrink, use_a_touch_screen }
-import ./testing/steps { dive_into }
+import ./testing/steps { dive_into, finger_on, tap_beside }
 import ./testing/twin { after_a_miss }
 import ./testing/words { counts, dialogs }
 
 with test_tabs
-
-fn finger_on(tab: BrowserTab, target: Str, finger: Int) {
-  box = tab.bounding_box(target)
-  tab.finger_down(target, box.width / 2.0, box.height / 2.0, finger: finger)
-}
 
 const slow = "Slow clockwork, with more time to press"
 
@@ -27,7 +22,7 @@ const tour: List<Text> = [
 fn seen_on_tour(resting: Str?) -> List<Text> {
   tab = after_a_miss().tab
   tab.resize(laptop.0, laptop.1)
-  if resting is some(target) { finger_on(tab, target, 1) }
+  if resting is some(target) { finger_on(tab, target) }
   var seen = List<Text>()
   for control in tour {
     if control == "…" {
@@ -39,8 +34,7 @@ fn seen_on_tour(resting: Str?) -> List<Text> {
       continue
     }
 
-    finger_on(tab, control, 2)
-    tab.finger_up(finger: 2)
+    tap_beside(tab, control)
 
     // The resting finger lights Hurry until its hold ends.
     screen = tab.screen().replace("[Hurry, on]", "[Hurry]")
@@ -66,9 +60,9 @@ test "a tap works once, whichever finger lands or lifts first, and wherever the 
   for resting in ["Hurry", "Press the valve"] {
     for (does_tap_land_first, first_up) in [(false, 1), (false, 2), (true, 1), (true, 2)] {
       (before, after) = if tab.is_visible("Mute") { ("Mute", "Unmute") } else { ("Unmute", "Mute") }
-      finger_on(tab, if does_tap_land_first { before } else { resting }, 1)
+      finger_on(tab, if does_tap_land_first { before } else { resting })
       wait(200ms)
-      finger_on(tab, if does_tap_land_first { resting } else { before }, 2)
+      finger_on(tab, if does_tap_land_first { resting } else { before }, finger: 2)
       tab.finger_up(finger: first_up)
       tab.finger_up(finger: 3 - first_up)
       expect tab.is_visible(after)
@@ -86,14 +80,13 @@ test "a finger that slides off a button, or lifts from one that it didn't land o
   set_time_limit(120s)
   use_a_touch_screen()
   tab = dive_into(:arches, (568, 320))
-  finger_on(tab, "Hurry", 1)
-  finger_on(tab, "Pause", 2)
+  finger_on(tab, "Hurry")
+  finger_on(tab, "Pause", finger: 2)
   tab.finger_move("Pause", -100.0, 100.0, finger: 2)
   tab.finger_up(finger: 2)
   expect dialogs(tab).is_empty()
 
-  finger_on(tab, "Pause", 2)
-  tab.finger_up(finger: 2)
+  tap_beside(tab, "Pause")
   tab.finger_move("Resume", 20.0, 20.0)
   tab.finger_up()
   expect dialogs(tab) == ["Paused"]
@@ -103,9 +96,8 @@ test "fingers that land together are one press, even if one of them is on the wa
   set_time_limit(120s)
   use_a_touch_screen()
   tab = dive_into(:arches, (568, 320))
-  finger_on(tab, "Press the valve", 1)
-  finger_on(tab, "Back to the start", 2)
-  tab.finger_up(finger: 2)
+  finger_on(tab, "Press the valve")
+  tap_beside(tab, "Back to the start")
   tab.finger_up()
   expect counts(tab)[0] == "1 par 10"
 }

@@ -34,6 +34,18 @@ pub fn dive_into(
   tab
 }
 
+// Puts a finger on the middle of a control, or so far `aside` of it, until `tab.finger_up`.
+pub fn finger_on(tab: BrowserTab, target: Str, finger: Int = 1, aside: F64 = 0.0) {
+  box = tab.bounding_box(target)
+  tab.finger_down(target, box.width / 2.0 + aside, box.height / 2.0, finger: finger)
+}
+
+// Taps with a second finger, and leaves the first where it is.
+pub fn tap_beside(tab: BrowserTab, target: Str) {
+  finger_on(tab, target, finger: 2)
+  tab.finger_up(finger: 2)
+}
+
 // Makes Uncharted the reef with this number.
 pub data FixedAtlas { number: Int }
 
