@@ -1,4 +1,4 @@
-import test_tabs { BrowserTab, TestColor, css }
+import test_tabs { BrowserTab, TestColor, css, wait }
 import ../game { Atlas }
 import ../rules/dive { start }
 import ../rules/shell { Fill }
@@ -8,48 +8,57 @@ import ../testing/digits { digit_at }
 import ../testing/pixels { first_camera }
 import ../testing/steps { FixedAtlas, dive_into }
 import ../testing/twin { Twin }
-import ../testing/words { counts }
+import ../testing/words { counts, order }
 
 with test_tabs
 
-// A canvas that shows the shell, and the place and size that it should have there.
-data Picture { twin: read Twin, canvas: Text, center: Vector, radius: F64, lens: Lens }
+// A canvas that shows the shell, and the place, size and tilt that it should have there.
+data Picture { tab: BrowserTab, canvas: Text, center: Vector, radius: F64, tilt: F64, lens: Lens }
 
 fn in_sea(twin: Twin) -> Picture {
   // On a screen of this size, a unit of the sea is one pixel.
   radius = 44.0 + 2.0 * F64(twin.session.dive.pearls_caught())
   center = twin.camera().on_screen(twin.session.position())
-  Picture { twin, canvas: "#sea", center, radius, lens: Lens { strength: 0.0 } }
+  tilt = twin.session.dive.body.tilt
+  Picture { tab: twin.tab, canvas: "#sea", center, radius, tilt, lens: Lens { strength: 0.0 } }
 }
 
 const dial_pose = Pose { time: 0.0, is_on_dial: true }
 
-fn on_dial(twin: Twin) -> Picture {
-  width = twin.tab.bounding_box(css(".dial canvas")).width
-  offset = Vector { x: 0.02, y: 0.14 }.turned(twin.session.dive.body.tilt) * (width * 0.51)
-  center = Vector { x: width, y: width } / 2.0 + offset
-  lens = Lens(twin.session.dive.shell, dial_pose)
-  Picture { twin, canvas: ".dial canvas", center, radius: width * 0.51, lens }
+fn on_dial(tab: BrowserTab, shell: Shell, tilt: F64) -> Picture {
+  width = tab.bounding_box(css(".dial canvas")).width
+  radius = width * 0.51
+  center = Vector { x: width, y: width } / 2.0 + Vector { x: 0.02, y: 0.14 }.turned(tilt) * radius
+  Picture { tab, canvas: ".dial canvas", center, radius, tilt, lens: Lens(shell, dial_pose) }
 }
 
 fn Picture.color_at(self, point: Vector) -> TestColor {
-  pixel = @center + @lens.show(point).turned(@twin.session.dive.body.tilt) * @radius
-  @twin.tab.color_at(css(@canvas), pixel.x, pixel.y)
+  pixel = @center + @lens.show(point).turned(@tilt) * @radius
+  @tab.color_at(css(@canvas), pixel.x, pixel.y)
 }
 
-// Reads a chamber at the point where the physics has its weight, or close by if its number or the
-// valve's rail is in the way.
-fn Picture.fill_of(self, chamber: Chamber) -> Fill? {
+const water_color = TestColor { r: 0x16, g: 0x68, b: 0xc4, a: 255 }
+const air_color = TestColor { r: 0xfb, g: 0xf3, b: 0xdf, a: 255 }
+const valve_red = TestColor { r: 0xff, g: 0x6b, b: 0x5e, a: 255 }
+
+// Looks round the point where the physics has a chamber's weight, since its number or the valve's
+// rail may be in the way.
+fn Picture.colors_in(self, chamber: Chamber) -> List<TestColor> {
   middle = Vector { x: F64(chamber.forward), y: F64(chamber.down) } / 1000.0
   gap = F64(chamber.volume).sqrt() / 6000.0
-  for i in [4, 0, 8, 2, 6, 1, 3, 5, 7] {
-    color = @color_at(middle + Vector { x: F64(i % 3 - 1), y: F64(i / 3 - 1) } * gap)
-    if color.b > color.r + 100 { return :full }
-    if color.b > 170 and 15 < color.r - color.b < 60 { return :empty }
-  }
-
-  none
+  List.filled_by(9, i => @color_at(middle + Vector { x: F64(i % 3 - 1), y: F64(i / 3 - 1) } * gap))
 }
+
+// A small chamber is shaded all over, so near colors count. It's none unless just one of them
+// shows.
+fn Picture.fill_of(self, chamber: Chamber) -> Fill? {
+  colors = @colors_in(chamber)
+  has_water = colors.any(color => color.b > color.r + 100)
+  has_air = colors.any(color => color.b > 170 and 15 < color.r - color.b < 60)
+  if has_water == has_air { none } else if has_water { :full } else { :empty }
+}
+
+fn Picture.outline_of(self, place: Int) -> TestColor { @color_at(spot(F64(place) + 0.5, 1.0)) }
 
 // The body's brass rim is under 3 pixels wide in the sea, so this sees even one pearl's growth.
 fn Picture.has_rim(self) -> Bool {
@@ -74,14 +83,14 @@ fn lift_of(fills: [Fill]) -> Text {
 // it's in.
 fn read_shell(twin: Twin) -> List<(Int, Fill)> {
   shell = twin.session.dive.shell
+  dial = on_dial(twin.tab, shell, twin.session.dive.body.tilt)
   expect in_sea(twin).has_rim() and in_sea(twin).has_ring()
-  expect ring[..7].all(point => on_dial(twin).color_at(point) != ring_color)
-  expect on_dial(twin).color_at(spot(F64(shell.valve) + 0.5, 1.0))
-    == TestColor { r: 0xff, g: 0x6b, b: 0x5e, a: 255 }
+  expect ring[..7].all(point => dial.color_at(point) != ring_color)
+  expect dial.outline_of(shell.valve) == valve_red
   expect twin.tab.texts(css(".gauges dd"))[0] == lift_of(shell.fills)
 
   var seen = List<(Int, Fill)>()
-  for picture in [in_sea(twin), on_dial(twin)] {
+  for picture in [in_sea(twin), dial] {
     for place, fill in shell.fills {
       if place == shell.valve { continue }
       expect (place, picture.fill_of(chambers[place])) == (place, some(fill))
@@ -119,6 +128,36 @@ test "at each size, the shell is drawn with its own radius, its ring and each ch
   expect sizes == [7, 8, 9, 10, 11, 12, 13, 14, 15]
   for place in 0..15 { expect seen.has((place, Fill.full)) }
   for place in 0..14 { expect seen.has((place, Fill.empty)) }
+}
+
+// The first seven chambers of a large dial have room for their exact colors.
+fn expect_fills(dial: Picture, fills: [Fill]) {
+  for place, fill in fills {
+    expect (place, dial.fill_of(chambers[place])) == (place, some(fill))
+    expect dial.colors_in(chambers[place]).has(if fill == :full { water_color } else { air_color })
+  }
+}
+
+test "the dial shows water and air where the physics has them, and tilts with the shell" {
+  set_time_limit(120s)
+  tab = dive_into(:arches, (1500, 950), after: 200ms)
+  expect_fills(on_dial(tab, Shell(), 0.0), [:full, :empty, :empty, :full, :full, :empty, :empty])
+
+  wait(1200ms)
+  tab.press("space")
+  wait(3200ms)
+  tilted = on_dial(tab, Shell(), (-13.0).to_radians())
+  expect_fills(tilted, [:empty, :empty, :empty, :full, :full, :empty, :empty])
+}
+
+test "the chamber that's ringed on the dial is the one that a press would change" {
+  set_time_limit(120s)
+  (delay, place) = each((500ms, 1), (1400ms, 3))
+  tab = dive_into(:arches, (1500, 950))
+  wait(delay)
+  expect order(tab).ends_with(" {7 - place}")
+  dial = on_dial(tab, Shell(), 2.5.to_radians())
+  expect [0, 1, 2, 3, 4].filter(it => dial.outline_of(it) == valve_red) == [place]
 }
 
 // Points of the ring, in radii. The rest of it is behind the animal.
@@ -180,17 +219,17 @@ test "on a phone, the ring stands out from the water of every reef"
   }
 }
 
-fn digit_on_dial(twin: Twin, place: Int) -> Int {
-  (dial, dive) = (on_dial(twin), twin.session.dive)
-  middle = dial.lens.spot(F64(place) + 0.5, 0.55)
-  pixel = dial.center + middle.turned(dive.body.tilt) * dial.radius
-  height = number_height(middle) * dial.radius
-  digit_at(twin.tab, dial.canvas, pixel, height, dive.shell.fills[place] == :full)
+fn Picture.digit_in(self, place: Int, fill: Fill) -> Int {
+  middle = @lens.spot(F64(place) + 0.5, 0.55)
+  pixel = @center + middle.turned(@tilt) * @radius
+  digit_at(@tab, @canvas, pixel, number_height(middle) * @radius, fill == :full)
 }
 
 // The digit on each of the dial's chambers, from the largest to the smallest.
 fn numbers_on_dial(twin: Twin) -> List<Int> {
-  List.filled_by(twin.session.dive.shell.fills.size, place => digit_on_dial(twin, place))
+  shell = twin.session.dive.shell
+  dial = on_dial(twin.tab, shell, twin.session.dive.body.tilt)
+  List.filled_by(shell.fills.size, place => dial.digit_in(place, shell.fills[place]))
 }
 
 test "the dial counts down from the largest chamber, and a new one takes the next number" {
@@ -238,10 +277,11 @@ test "on a laptop's dial, every number is large, fits its chamber and is clear o
 // Reads those of the chambers whose digits have shapes.
 fn expect_inner_chambers_read(twin: Twin, numbers: [Int]) {
   fills = twin.session.dive.shell.fills
+  dial = on_dial(twin.tab, twin.session.dive.shell, twin.session.dive.body.tilt)
   for number in numbers.filter(it => 1 <= it <= 8) {
     place = fills.size - number
-    expect digit_on_dial(twin, place) == number
-    expect (number, on_dial(twin).fill_of(chambers[place])) == (number, some(fills[place]))
+    expect dial.digit_in(place, fills[place]) == number
+    expect (number, dial.fill_of(chambers[place])) == (number, some(fills[place]))
   }
 }
 
