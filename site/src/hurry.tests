@@ -5,43 +5,17 @@ import ./rules/chart { Chart }
 import ./rules/session { Session }
 import ./rules/waters { Waters }
 import ./testing/screens { Screen, tiny, use_a_touch_screen }
-import ./testing/steps { dive_into, finger_on, open_menu, tap_beside }
-import ./testing/twin { Twin, after_a_miss, pilots_presses }
-import ./testing/words { counts, dialogs, order, stars }
+import ./testing/steps { dive_into, finger_on, open_menu, wait_until_moving }
+import ./testing/twin { Twin, pilots_presses }
+import ./testing/words { chamber, counts, dialogs, is_hurrying, is_lit, order, stars }
 
 with test_tabs
-
-// Waits for the frame on which "Get ready" goes, and expects it to have lasted as long as ever.
-fn wait_until_moving(tab: BrowserTab, stillness: Duration = 1200ms) {
-  wait(stillness - 40ms)
-  expect tab.screen().contains("Get ready")
-  for _ in 0..8 {
-    wait(10ms)
-    if not tab.screen().contains("Get ready") { return }
-  }
-
-  panic("the dive didn't start")
-}
 
 // A dive in Rose Arches on its first moving frame, since these tests count its ticks.
 fn under_way(screen: Screen = tiny) -> BrowserTab {
   tab = dive_into(:arches, screen, after: 0ms, frame_rate: 60)
   wait_until_moving(tab)
   tab
-}
-
-// The number of the chamber that the valve is in.
-fn chamber(tab: BrowserTab) -> Int { order(tab)[6..].to_int() else panic("there's no order") }
-
-fn is_lit(tab: BrowserTab) -> Bool { tab.attribute("Hurry", "aria-pressed") == "true" }
-
-// Watches the valve for half a second, which is 30 ticks or 120. It spends 28 in each chamber.
-fn is_hurrying(tab: BrowserTab) -> Bool {
-  before = chamber(tab)
-  wait(500ms)
-  passed = (before - chamber(tab)).floor_mod(7 + tab.count(css(".hud .pearl.caught")))
-  expect passed is 1 | 2 | 4 | 5 and is_lit(tab) == (passed >= 4)
-  passed >= 4
 }
 
 // Expects a dive with no presses to be within eight ticks of this one, by timing the valve's next
@@ -270,35 +244,6 @@ test "a finger on any part of Hurry is no press, and doesn't keep another finger
   expect not is_hurrying(tab) and counts(tab)[0] == "1 par 10"
 }
 
-test "while a finger holds Hurry, another works Mute, Pause or the way back, once" {
-  set_time_limit(180s)
-  tab = after_a_miss().tab
-  tab.resize(568, 320)
-  for button in ["Mute", "Pause", "Back to pearl 2"] {
-    finger_on(tab, "Hurry")
-    finger_on(tab, button, finger: 2)
-    expect is_lit(tab)
-    tab.finger_up(finger: 2)
-    if button == "Mute" { expect tab.is_visible("Unmute") and is_lit(tab) }
-    tab.finger_up()
-    if button == "Pause" {
-      expect dialogs(tab) == ["Paused"]
-      tab.click("Resume")
-      wait(800ms)
-    }
-  }
-
-  expect tab.is_visible("Back at pearl 2. Get ready.") and counts(tab) == ["4 par 10", "0"]
-
-  // Beside F or the mouse, a tap is a click, and mustn't act twice.
-  tab.key_down("f")
-  tab.hover("Hurry")
-  tab.pointer_down()
-  finger_on(tab, "Unmute")
-  tab.finger_up()
-  expect tab.is_visible("Mute")
-}
-
 test "the mouse hurries until it's let go or slides off, and Enter then still presses the valve" {
   set_time_limit(120s)
   tab = under_way((568, 320))
@@ -382,27 +327,4 @@ test "a touch that's interrupted ends its hold, and a click with Ctrl begins non
   tab.hover("Hurry")
   tab.pointer_down()
   expect not is_hurrying(tab)
-}
-
-test "with a finger left on Hurry, another winds back twice, pauses and resumes" {
-  set_time_limit(240s)
-  use_a_touch_screen()
-  tab = after_a_miss().tab
-  tab.resize(320, 568)
-  finger_on(tab, "Hurry")
-  tap_beside(tab, "Back to pearl 2")
-  tap_beside(tab, "Back to pearl 1")
-  expect tab.is_visible("Back at pearl 1. Get ready.") and counts(tab)[0] == "2 par 10"
-  tab.set_frame_rate(60)
-  wait_until_moving(tab)
-  tap_beside(tab, "Pause")
-  expect dialogs(tab) == ["Paused"]
-  tap_beside(tab, "Resume")
-  wait_until_moving(tab, 600ms)
-  expect not is_hurrying(tab) and counts(tab)[0] == "2 par 10"
-
-  // It takes a fresh hold to hurry again.
-  tab.finger_up()
-  finger_on(tab, "Hurry")
-  expect is_hurrying(tab)
 }

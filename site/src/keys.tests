@@ -1,8 +1,7 @@
-import random
 import test_tabs { BrowserTab, css, wait }
 import ./testing/screens { tiny }
-import ./testing/steps { dive_into, finger_on }
-import ./testing/words { counts, dialogs, is_new_dive, order }
+import ./testing/steps { dive_into }
+import ./testing/words { counts, dialogs, is_new_dive }
 
 with test_tabs
 
@@ -60,61 +59,12 @@ test "Space still works a dialog's button when it's held on that button" {
   expect dialogs(tab).is_empty()
 }
 
-test "two fingers that land together are one press, and a later finger is another" {
-  tab = dive_into(:arches)
-  expect order(tab) == "Drain 7"
-  tab.finger_down(css("#sea"), 500.0, 300.0, finger: 1)
-  tab.finger_down(css("#sea"), 560.0, 300.0, finger: 2)
-  expect order(tab) == "Flood 7" and counts(tab) == ["1 par 10", "0"]
-  tab.finger_up(finger: 2)
-  wait(300ms)
-  tab.finger_down(css("#sea"), 560.0, 300.0, finger: 2)
-  expect counts(tab) == ["2 par 10", "0"]
-}
-
 test "two mouse clicks that are 50 ms apart are two presses" {
   tab = dive_into(:arches)
   tab.click(css("#sea"))
   wait(50ms)
   tab.click(css("#sea"))
   expect counts(tab) == ["2 par 10", "0"]
-}
-
-test "in any run of fingers and clicks, all press but a finger just after one that pressed" {
-  set_time_limit(180s)
-  tab = dive_into(:arches, (320, 400))
-
-  // The 100 ms are real time, which is then not the dive's own.
-  tab.click("Pause")
-  tab.click("Slow clockwork, with more time to press")
-  tab.click("Resume")
-  wait(400ms)
-
-  // The run begins while the dive stands still, so its first fingers make no press.
-  var rng = random.new(1), presses = 0, since_finger = 1h, down = Set<Int>()
-  for step in 0..80 {
-    is_early = step < 12
-    gap = if is_early { 30ms } else { [0ms, 0ms, 30ms, 60ms, 99ms, 101ms, 300ms][rng.below(7)] }
-    wait(gap)
-    since_finger += gap
-
-    finger = if is_early or rng.below(4) > 0 { some(1 + rng.below(3)) } else { none }
-    target = css(["#sea", ".dial", ".order", ".gauges"][rng.below(4)])
-    if finger is some(number) {
-      if down.has(number) { tab.finger_up(finger: number) }
-      down.add(number)
-      finger_on(tab, target, finger: number, aside: -10.0 * F64(number))
-    } else {
-      tab.click(target)
-    }
-
-    if not tab.screen().contains("Get ready") and (finger is none or since_finger > 100ms) {
-      presses += 1
-      if finger is not none { since_finger = 0ms }
-    }
-
-    expect (step, counts(tab)[0]) == (step, "{presses} par 10")
-  }
 }
 
 test "with Ctrl or Alt held no key or click is a press, and with Shift it is" {

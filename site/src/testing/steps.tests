@@ -34,6 +34,19 @@ pub fn dive_into(
   tab
 }
 
+// Waits for the frame on which "Get ready" goes, and expects it to have lasted as long as ever.
+// It needs 60 frames a second.
+pub fn wait_until_moving(tab: BrowserTab, stillness: Duration = 1200ms) {
+  wait(stillness - 40ms)
+  expect tab.screen().contains("Get ready")
+  for _ in 0..8 {
+    wait(10ms)
+    if not tab.screen().contains("Get ready") { return }
+  }
+
+  panic("the dive didn't start")
+}
+
 // Puts a finger on the middle of a control, or so far `aside` of it, until `tab.finger_up`.
 pub fn finger_on(tab: BrowserTab, target: Str, finger: Int = 1, aside: F64 = 0.0) {
   box = tab.bounding_box(target)
