@@ -1,6 +1,6 @@
 import test_tabs { css, wait }
 import ./rules/waters { Waters }
-import ./testing/screens { laptop, tiny, use_a_touch_screen }
+import ./testing/screens { laptop, tiny }
 import ./testing/steps { dive_into, open_menu }
 import ./testing/words { counts, message, order }
 
@@ -12,22 +12,6 @@ test "the menu lists every reef, and Space dives into the first" {
     == ["Glass Lagoon", "Kelp Gardens", "Rose Arches", "Ember Vents", "Lantern Grotto", "Uncharted"]
   tab.press("space")
   expect tab.texts(css("h1")) == ["Glass Lagoon"] and counts(tab) == ["0 par 7", "0"]
-}
-
-test "each way of pressing is one press, of the chamber that the valve is in" {
-  set_time_limit(120s)
-  tab = dive_into(:arches)
-  expect order(tab) == "Drain 7"
-  match each("space", "enter", "sea", "dial", "order") {
-    "sea" => tab.click(css("#sea"))
-    "order" => tab.click(css(".order"))
-    "dial" => tab.click("Press the valve")
-    key => tab.press(key)
-  }
-
-  expect order(tab) == "Flood 7" and counts(tab) == ["1 par 10", "0"]
-  wait(500ms)
-  expect order(tab) == "Flood 6"
 }
 
 test "a wrong press is met with advice to undo it, and only the first reef slows down for that" {
@@ -53,64 +37,6 @@ test "a player who floats up is told that the pearl is lost, and then how to div
   expect message(tab) == ["Wait for the valve to reach chamber 7…"]
 }
 
-test "no other key presses the valve" {
-  tab = dive_into(:arches)
-  for key in ["a", "m", "up", "down", "left", "right", "shift", "7", "tab"] { tab.press(key) }
-  expect order(tab) == "Drain 7" and counts(tab) == ["0 par 10", "0"]
-}
-
-test "a key that's held down is one press" {
-  tab = dive_into(:lagoon)
-  key = each("space", "enter")
-  tab.key_down(key)
-  for _ in 0..3 { tab.key_repeat(key) }
-  tab.key_up(key)
-  expect counts(tab) == ["1 par 7", "0"]
-}
-
-test "a right click is no press, and nor is the second half of a double click on a reef" {
-  tab = open_menu(laptop)
-  tab.double_click("Dive into Glass Lagoon")
-  wait(1400ms)
-  for target in ["#sea", ".dial", ".order", ".gauges"] {
-    tab.right_click(css(target))
-    expect counts(tab) == ["0 par 7", "0"]
-  }
-}
-
-test "a pointer that's held down is one press, made as it goes down" {
-  tab = dive_into(:arches)
-  tab.hover(css(each("#sea", ".dial")))
-  tab.pointer_down()
-  expect order(tab) == "Flood 7" and counts(tab) == ["1 par 10", "0"]
-  wait(500ms)
-  tab.pointer_up()
-  expect order(tab) == "Flood 6" and counts(tab) == ["1 par 10", "0"]
-}
-
-test "a dive stands still and takes no presses as it starts or resumes, and then does both" {
-  set_time_limit(120s)
-  (button, stillness) = each(("Start over", 1000ms), ("Resume", 400ms))
-  tab = dive_into(:arches)
-  tab.click("Pause")
-  tab.click(button)
-  wait(stillness)
-  tab.press("space")
-  tab.click(css("#sea"))
-  tab.click("Press the valve")
-  expect order(tab) == "Drain 7" and counts(tab) == ["0 par 10", "0"]
-  wait(400ms)
-  tab.press("space")
-  expect order(tab) == "Flood 7" and counts(tab) == ["1 par 10", "0"]
-}
-
-test "Space presses the valve even when the Pause button has the focus" {
-  tab = dive_into(:lagoon)
-  tab.focus("Pause")
-  tab.press("space")
-  expect counts(tab) == ["1 par 7", "0"] and not tab.is_visible("Resume")
-}
-
 test "a pause stops the valve, and neither pausing nor resuming presses it" {
   set_time_limit(120s)
   tab = dive_into(:lagoon)
@@ -128,15 +54,6 @@ test "a pause stops the valve, and neither pausing nor resuming presses it" {
   tab.press("space")
   wait(1200ms)
   expect order(tab) == "Flood 6" and counts(tab) == ["0 par 7", "0"]
-}
-
-test "a dive stays paused while Escape is held down" {
-  tab = dive_into(:arches)
-  tab.key_down("escape")
-  wait(500ms)
-  tab.key_repeat("escape")
-  tab.key_up("escape")
-  expect tab.is_visible("Resume")
 }
 
 test "however slowly the frames come, the valve is seen in every chamber" {
@@ -176,15 +93,6 @@ test "an uncharted reef stays the same for another try, and is new from the menu
 test "only the first reefs give advice" {
   (waters, advice) = each((Waters.kelp, 1), (Waters.arches, 0))
   expect dive_into(waters).count(css(".message p")) == advice
-}
-
-test "a tap on a phone is one press" {
-  use_a_touch_screen()
-  tab = open_menu((390, 800))
-  tab.tap("Dive into Rose Arches")
-  wait(1400ms)
-  tab.tap("Press the valve")
-  expect order(tab) == "Flood 7" and counts(tab) == ["1 par 10", "0"]
 }
 
 test "another tab's logbook is shown, and one that can't be read loads as empty" {

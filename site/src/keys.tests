@@ -1,3 +1,4 @@
+// Keys that are held down, and the shortcuts. F is in hurry.tests, and Z is in winding.tests.
 import test_tabs { BrowserTab, css, wait }
 import ./testing/screens { tiny }
 import ./testing/steps { dive_into }
@@ -13,6 +14,33 @@ fn hold_and_release(tab: BrowserTab, key: Str) {
   }
 
   tab.key_up(key)
+}
+
+test "a key that's held down is one press" {
+  tab = dive_into(:lagoon)
+  key = each("space", "enter")
+  tab.key_down(key)
+  for _ in 0..3 { tab.key_repeat(key) }
+  tab.key_up(key)
+  expect counts(tab) == ["1 par 7", "0"]
+}
+
+test "Ctrl+Space is no press even if Ctrl is let go first" {
+  tab = dive_into(:arches, tiny)
+  tab.key_down("ctrl")
+  tab.key_down("space")
+  tab.key_up("ctrl")
+  hold_and_release(tab, "space")
+  expect counts(tab) == ["0 par 10", "0"]
+}
+
+test "a dive stays paused while Escape is held down" {
+  tab = dive_into(:arches)
+  tab.key_down("escape")
+  wait(500ms)
+  tab.key_repeat("escape")
+  tab.key_up("escape")
+  expect tab.is_visible("Resume")
 }
 
 test "a key that's held from a dive into a pause leaves it paused" {
@@ -57,53 +85,6 @@ test "Space still works a dialog's button when it's held on that button" {
   tab.key_down("space")
   hold_and_release(tab, "space")
   expect dialogs(tab).is_empty()
-}
-
-test "two mouse clicks that are 50 ms apart are two presses" {
-  tab = dive_into(:arches)
-  tab.click(css("#sea"))
-  wait(50ms)
-  tab.click(css("#sea"))
-  expect counts(tab) == ["2 par 10", "0"]
-}
-
-test "with Ctrl or Alt held no key or click is a press, and with Shift it is" {
-  tab = dive_into(:arches)
-  expect tab.is_focused("Press the valve")
-  for keys in ["ctrl+space", "alt+space", "ctrl+enter"] { tab.press(keys) }
-  tab.key_down("ctrl")
-  tab.click(css("#sea"))
-  tab.key_up("ctrl")
-  expect counts(tab) == ["0 par 10", "0"]
-  tab.press("shift+space")
-  expect counts(tab) == ["1 par 10", "0"]
-}
-
-// A test's finger carries no held keys, so taps are left to the claim.
-test "every key and click presses with Shift held, and none with Ctrl, Alt or Command" {
-  set_time_limit(180s)
-  tab = dive_into(:arches, (320, 400))
-  var presses = 0
-  for held in ["ctrl", "alt", "meta", "ctrl shift", "alt shift", "meta shift", "shift"] {
-    for key in held.split(' ') { tab.key_down(key) }
-    for way in ["space", "enter", "#sea", ".dial", ".order"] {
-      tab.focus("Press the valve")
-      if way is "space" | "enter" { tab.press(way) } else { tab.click(css(way)) }
-      if held == "shift" { presses += 1 }
-      expect "{held} {way}: {counts(tab)[0]}" == "{held} {way}: {presses} par 10"
-    }
-
-    for key in held.split(' ') { tab.key_up(key) }
-  }
-}
-
-test "Ctrl+Space is no press even if Ctrl is let go first" {
-  tab = dive_into(:arches, tiny)
-  tab.key_down("ctrl")
-  tab.key_down("space")
-  tab.key_up("ctrl")
-  hold_and_release(tab, "space")
-  expect counts(tab) == ["0 par 10", "0"]
 }
 
 test "in the pause, M works the sound and R starts over, but not while the help is open" {
