@@ -5,10 +5,10 @@ import ../rules/shell { Fill }
 import ../rules/spiral { Chamber, chambers }
 import ../rules/waters { Waters }
 import ../testing/digits { digit_at }
-import ../testing/pixels { first_camera }
+import ../testing/pixels { first_camera, ring_color, ring_points }
 import ../testing/steps { FixedAtlas, dive_into }
 import ../testing/twin { Twin }
-import ../testing/words { counts, order }
+import ../testing/words { order }
 
 with test_tabs
 
@@ -84,8 +84,8 @@ fn lift_of(fills: [Fill]) -> Text {
 fn read_shell(twin: Twin) -> List<(Int, Fill)> {
   shell = twin.session.dive.shell
   dial = on_dial(twin.tab, shell, twin.session.dive.body.tilt)
-  expect in_sea(twin).has_rim() and in_sea(twin).has_ring()
-  expect ring[..7].all(point => dial.color_at(point) != ring_color)
+  expect in_sea(twin).has_rim() and twin.has_ring(in_sea(twin).radius)
+  expect ring_points[..7].all(point => dial.color_at(point) != ring_color)
   expect dial.outline_of(shell.valve) == valve_red
   expect twin.tab.texts(css(".gauges dd"))[0] == lift_of(shell.fills)
 
@@ -160,40 +160,16 @@ test "the chamber that's ringed on the dial is the one that a press would change
   expect [0, 1, 2, 3, 4].filter(it => dial.outline_of(it) == valve_red) == [place]
 }
 
-// Points of the ring, in radii. The rest of it is behind the animal.
-const ring = List.filled_by(12, i => Vector.at_angle(F64(20 * i - 145).to_radians()))
-
-const ring_color = TestColor { r: 0xff, g: 0xe6, b: 0xa6, a: 255 }
-
-// The ring's bright line is about 2 units wide, so this too sees one pearl's growth.
-fn Picture.has_ring(self) -> Bool { ring.all(point => @color_at(point) == ring_color) }
-
 test "the ring has a radius of 44, and of 46 after the first pearl" {
   set_time_limit(120s)
   var twin = Twin(:arches)
-  twin.look(it => expect in_sea(it).radius == 44.0 and in_sea(it).has_ring(), pixel_ratio: 2.0)
+  twin.look(it => expect in_sea(it).radius == 44.0 and it.has_ring(44.0), pixel_ratio: 2.0)
   while twin.session.dive.fates.is_empty() {
     twin.run_frame()
     if twin.is_time_to_press() { twin.press() }
   }
 
-  twin.look(it => expect in_sea(it).radius == 46.0 and in_sea(it).has_ring(), pixel_ratio: 2.0)
-}
-
-test "the ring is touching the floor when the first scrape is counted" {
-  set_time_limit(120s)
-  var twin = Twin(:arches)
-  while twin.session.dive.ticks < 762 { twin.run_frame() }
-  twin.look(it => expect counts(it.tab) == ["0 par 10", "0"])
-  twin.look(it => {
-    expect counts(it.tab) == ["0 par 10", "1"] and in_sea(it).has_ring()
-
-    // Somewhere the floor's pink crust is right outside the ring.
-    expect List.filled_by(30, i => F64(3 * i).to_radians()).any(angle => {
-      color = it.in_sea(it.session.position() + Vector.at_angle(angle) * 47.0)
-      color.r > 200 and color.r > color.g + 50
-    })
-  }, pixel_ratio: 2.0)
+  twin.look(it => expect in_sea(it).radius == 46.0 and it.has_ring(46.0), pixel_ratio: 2.0)
 }
 
 fn brightness(tab: BrowserTab, pixel: Vector) -> Int {
@@ -209,7 +185,7 @@ test "on a phone, the ring stands out from the water of every reef"
   camera = first_camera(tab, waters)
 
   // The forecast's lines leave from the bow, and hide the water there.
-  for point in ring.filter(point => point.x < 0.8) {
+  for point in ring_points.filter(point => point.x < 0.8) {
     water = brightness(tab, camera.on_screen(start + point * 52.0))
 
     // A pixel is 1.4 units wide, so at the top the inner one takes in some of the shell's wall.

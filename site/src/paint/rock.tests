@@ -5,11 +5,61 @@ import ../game { Atlas }
 import ../rules/chart { Chart }
 import ../rules/dive { Dive }
 import ../rules/waters { Waters, uncharted_reefs }
-import ../testing/pixels { first_camera }
+import ../testing/pixels { first_camera, first_corner }
+import ../testing/screens { laptop }
 import ../testing/steps { FixedAtlas, dive_into }
 import ../testing/twin { Twin }
 import ../testing/words { counts }
 import ./colors { colors_of }
+
+test "the lagoon's floor is sand on top, and rock below" with test_tabs {
+  set_time_limit(120s)
+  tab = dive_into(:lagoon, laptop, after: 200ms)
+  reef = Chart.survey(:lagoon, 1).reef()
+  corner = first_corner(tab, reef)
+
+  // Only the sand on top of the rock has more red in it than blue.
+  for x in [1000.0, 1200.0, 1640.0] {
+    top = Vector { x, y: reef.floor.depth_at(x) + 3.0 } - corner
+    sand = tab.color_at(css("#sea"), top.x, top.y)
+    rock = tab.color_at(css("#sea"), top.x, top.y + 12.0)
+    expect sand.r > sand.b and rock.r < rock.b
+  }
+}
+
+// The grotto's rock is edged in a bright teal, and is otherwise darker than its water.
+fn expect_rock_edge(twin: Twin, edge: Vector, inward: F64) {
+  expect twin.in_sea(edge + Vector { y: 3.0 * inward }).g > 130
+  expect twin.in_sea(edge + Vector { y: 14.0 * inward }).g < 90
+}
+
+test "a cave's roof and floor are drawn where they stop the shell" with test_tabs {
+  set_time_limit(120s)
+  var twin = Twin()
+  twin.look(
+    it => for x in [620.0, 1020.0, 1420.0] {
+      reef = it.session.chart.reef()
+      expect_rock_edge(it, Vector { x, y: reef.roof.depth_at(x) }, -1.0)
+      expect_rock_edge(it, Vector { x, y: reef.floor.depth_at(x) }, 1.0)
+    }
+  )
+}
+
+test "the ring is touching the floor when the first scrape is counted" with test_tabs {
+  set_time_limit(120s)
+  var twin = Twin(:arches)
+  while twin.session.dive.ticks < 762 { twin.run_frame() }
+  twin.look(it => expect counts(it.tab) == ["0 par 10", "0"])
+  twin.look(it => {
+    expect counts(it.tab) == ["0 par 10", "1"] and it.has_ring(44.0)
+
+    // Somewhere the floor's pink crust is right outside the ring.
+    expect List.filled_by(30, i => F64(3 * i).to_radians()).any(angle => {
+      color = it.in_sea(it.session.position() + Vector.at_angle(angle) * 47.0)
+      color.r > 200 and color.r > color.g + 50
+    })
+  }, pixel_ratio: 2.0)
+}
 
 fn expect_rock_at_first_scrape(number: Int, tick: Int) {
   var twin = Twin(:uncharted, number: number)

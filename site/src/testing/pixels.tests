@@ -1,8 +1,9 @@
 // Reading what the page paints.
 import page { Rect }
-import test_tabs { BrowserTab, css }
+import test_tabs { BrowserTab, TestColor, css }
 import ../paint/camera { Camera }
 import ../rules/chart { Chart }
+import ../rules/dive { start }
 import ../rules/reef { Reef }
 import ../rules/session { Session }
 import ../rules/vector { Vector }
@@ -23,6 +24,15 @@ pub fn first_camera(tab: BrowserTab, waters: Waters) -> Camera {
   Camera(screen, lane_of(tab), Scenery(session).focus, session.position(), session.dive.radius())
 }
 
+// The point of the sea at the top left of a laptop's screen, before the dive has begun. It's worked
+// out without the camera, and so checks that too.
+pub fn first_corner(tab: BrowserTab, reef: Reef) -> Vector {
+  Vector {
+    x: start.x + 45.0 - 110.0 - lane_of(tab).x,
+    y: (start.y + reef.pearls[0].y) / 2.0 - 400.0,
+  }
+}
+
 // A pixel's color, written as "#rrggbb".
 pub fn color_at(tab: BrowserTab, selector: Str, point: Vector) -> Text {
   color = tab.color_at(css(selector), point.x, point.y)
@@ -36,3 +46,8 @@ pub fn on_chart(tab: BrowserTab, reef: Reef, point: Vector) -> Text {
   x = (point.x - 680.0) / (reef.finish - 560.0) * box.width
   color_at(tab, ".results canvas", Vector { x, y: point.y / 900.0 * box.height })
 }
+
+// Points of the shell's ring, in radii. The rest of it is behind the animal.
+pub const ring_points = List.filled_by(12, i => Vector.at_angle(F64(20 * i - 145).to_radians()))
+
+pub const ring_color = TestColor { r: 0xff, g: 0xe6, b: 0xa6, a: 255 }

@@ -9,7 +9,7 @@ import ../rules/session { Session }
 import ../rules/vector { Vector }
 import ../rules/waters { Waters }
 import ../scenery { Scenery }
-import ./pixels { lane_of }
+import ./pixels { lane_of, ring_color, ring_points }
 import ./screens { Screen, laptop, shrink }
 import ./steps { dive_into }
 import ./words { order }
@@ -158,6 +158,13 @@ pub fn Twin.is_growing(self) -> Bool { @scenery.newness > 0.0 }
 pub fn Twin.camera(self) -> Camera {
   screen = Vector { x: F64(@screen.0), y: F64(@screen.1) }
   Camera(screen, @lane, @scenery.focus, @session.position(), @session.dive.radius())
+}
+
+// Whether the ring shows at this radius. Its bright line is about 2 units wide, so this sees even
+// one pearl's growth.
+pub fn Twin.has_ring(self, radius: F64) -> Bool {
+  (center, tilt) = (@session.position(), @session.dive.body.tilt)
+  ring_points.all(point => @in_sea(center + point.turned(tilt) * radius) == ring_color)
 }
 
 pub fn Twin.in_sea(self, point: Vector) -> TestColor {
