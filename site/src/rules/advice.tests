@@ -36,27 +36,6 @@ test "there's nothing to aim for after the last pearl" {
   expect advise(Dive(), Reef {}, Forecast(Dive(), Reef {}, 6)) == :all_done
 }
 
-// Plays as a person might, who looks at the advice at one moment in each beat.
-fn follow_advice(chart: Chart, moment: Int) -> Dive {
-  var dive = Dive()
-  while not dive.is_over(chart.reef()) {
-    if dive.shell.dwell == moment {
-      advice = advise(dive, chart.reef(), Forecast(dive, chart.reef(), chart.waters.sight))
-      if advice is :press_now | :close_in { dive.press() }
-    }
-
-    dive.advance(chart.reef())
-  }
-
-  dive
-}
-
-test "the advice clears each guided reef, whether it's taken early or late in a beat" {
-  waters = each(Waters.all.filter(it => it.is_guided()))
-  chart = Chart.survey(waters, each(1, waters.seed))
-  expect follow_advice(chart, each(2, 8, 14, 20, 26)).pearls_caught() == chart.waters.pearls
-}
-
 test "the words promise a pearl only for the advice that catches one" {
   expect Advice.press_now.words() == "Press now!"
   expect Advice.on_course.words() == "On course for the pearl. Leave the valve alone."
@@ -67,37 +46,44 @@ test "the words promise a pearl only for the advice that catches one" {
   }
 }
 
-// A dive through a guided reef, with the ticks of the presses that the advice asked for, and what
-// it said each time that it was looked at.
+// A player makes their `own` presses before the tick `heeding_from`. From then on, they press at
+// one `moment` of each beat if the advice says to. They look then, and every so many ticks between.
+data Player {
+  own: List<Int> = [],
+  heeding_from: Int = 0,
+  moment: Int = 14,
+  looking_every: Int = 14,
+}
+
+// A dive with advice, with the ticks of the presses that the advice asked for, and what it said
+// each time that it was looked at.
 data Lesson {
-  chart: Chart,
+  reef: Reef,
+  sight: Int,
   dive: Dive = Dive(),
   presses: List<Int> = [],
   heard: List<(Int, Advice)> = [],
 }
 
-fn Lesson.new(waters: Waters) -> Lesson { Lesson { chart: Chart.survey(waters, waters.seed) } }
-
-fn Lesson.advice(self) -> Advice {
-  advise(@dive, @chart.reef(), Forecast(@dive, @chart.reef(), @chart.waters.sight))
+fn Lesson.new(waters: Waters, seed: Int? = none) -> Lesson {
+  Lesson { reef: Chart.survey(waters, seed else waters.seed).reef(), sight: waters.sight }
 }
 
-// Makes the player's own presses before `heeding_from`, and from then on presses in the middle of
-// each beat in which the advice says to.
-fn Lesson.swim(edit self, own: [Int], heeding_from: Int, looking_every: Int = 14) {
-  while not @dive.is_over(@chart.reef()) {
-    if @dive.ticks % looking_every == 0 {
-      advice = @advice()
-      @heard.push((@dive.ticks, advice))
-      if @dive.ticks >= heeding_from
-          and @dive.shell.dwell == 14
-          and advice is :press_now | :close_in {
-        @presses.push(@dive.ticks)
-      }
+fn Lesson.advance(edit self, player: Player) {
+  is_heeding = @dive.ticks >= player.heeding_from
+  if (@dive.ticks - player.moment) % player.looking_every == 0 {
+    advice = advise(@dive, @reef, Forecast(@dive, @reef, @sight))
+    @heard.push((@dive.ticks, advice))
+    if is_heeding and @dive.shell.dwell == player.moment and advice is :press_now | :close_in {
+      @presses.push(@dive.ticks)
     }
-
-    follow(edit @dive, @chart.reef(), if @dive.ticks < heeding_from { own } else { @presses })
   }
+
+  follow(edit @dive, @reef, if is_heeding { @presses } else { player.own })
+}
+
+fn Lesson.swim(edit self, player: Player) {
+  while not @dive.is_over(@reef) { @advance(player) }
 }
 
 // The most ticks that "Hold steady" can have stayed for, between two looks that saw something else.
@@ -111,12 +97,19 @@ fn Lesson.longest_hold(self) -> Int {
   longest
 }
 
+test "the advice clears each guided reef, whether it's taken early or late in a beat" {
+  waters = each(Waters.all.filter(it => it.is_guided()))
+  var lesson = Lesson(waters, seed: each(1, waters.seed))
+  lesson.swim(Player { moment: each(2, 8, 14, 20, 26), looking_every: 28 })
+  expect lesson.dive.pearls_caught() == waters.pearls
+}
+
 test "the advice brings back a player who has missed a cue, or pressed too soon" {
   set_time_limit(120s)
   (waters, own, heeding_from, least) =
     each((Waters.kelp, [70, 826][..], 1260, 4), (Waters.lagoon, [2][..], 720, 2))
   var lesson = Lesson(waters)
-  lesson.swim(own, heeding_from)
+  lesson.swim(Player { own, heeding_from })
   expect lesson.dive.pearls_caught() >= least
 }
 
@@ -124,7 +117,7 @@ test "the advice catches a third pearl that takes two presses, as the shell head
   set_time_limit(120s)
   (waters, own) = each((Waters.kelp, [70, 686, 826][..]), (Waters.lagoon, [98, 238, 322, 826][..]))
   var lesson = Lesson(waters)
-  lesson.swim(own, 827)
+  lesson.swim(Player { own, heeding_from: 827 })
   expect lesson.dive.fates[2] == :caught
 }
 
@@ -139,14 +132,14 @@ test "it does so too for a player who lets that pearl go by, and winds back" {
 
   expect session.wind_back() and session.dive.fates == [:caught, :caught]
   var lesson = Lesson { ..Lesson(:kelp), dive: session.dive }
-  lesson.swim([], 0)
+  lesson.swim(Player {})
   expect lesson.dive.fates[2] == :caught
 }
 
 test "a player who stops pressing is told when there's no way, and not to hold steady for long" {
   set_time_limit(120s)
   var lesson = Lesson(:kelp)
-  lesson.swim([70, 826], 9000)
+  lesson.swim(Player { own: [70, 826], heeding_from: 9000 })
   expect lesson.dive.fates == [Fate.caught, :caught, :missed, :missed, :missed]
   expect lesson.longest_hold() <= 300
   expect lesson.heard.any(((_, advice)) => advice == :no_way)
@@ -159,7 +152,7 @@ test "followed from the start, the advice asks for these presses, and always has
     (Waters.kelp, [70, 826, 1246, 1302, 1750, 2338][..]),
   )
   var lesson = Lesson(waters)
-  lesson.swim([], 0, looking_every: 1)
+  lesson.swim(Player { looking_every: 1 })
   expect lesson.presses == presses and lesson.dive.pearls_caught() == waters.pearls
   expect lesson.heard.all(((_, advice)) => advice != :no_way)
 }
@@ -173,7 +166,7 @@ test "whatever a player presses, and whether or not they listen, no hold lasts f
   var rng = random.new(seed), lesson = Lesson(if is_in_kelp { :kelp } else { :lagoon })
   until = 200 + rng.below(2000)
   own = List.filled_by(1 + rng.below(12), _ => rng.below(until))
-  lesson.swim(own, if is_heeded { until } else { 9000 })
+  lesson.swim(Player { own, heeding_from: if is_heeded { until } else { 9000 } })
   expect lesson.longest_hold() <= 300
 }
 
@@ -194,7 +187,8 @@ fn dive_with(chambers: Int, flooded: Int) -> Dive {
 // A hold ends once the dotted line reaches the pearl, so this bounds it for every dive.
 test "the dotted line of even the slowest shell reaches each guided pearl within five seconds" {
   set_time_limit(120s)
-  chart = Lesson(each(Waters.all.filter(it => it.is_guided()))).chart
+  waters = each(Waters.all.filter(it => it.is_guided()))
+  chart = Chart.survey(waters, waters.seed)
   for i, pearl in chart.reef().pearls {
     loads = List.filled_by(1 << (7 + i), flooded => dive_with(7 + i, flooded).shell.load())
     steepest = loads.max_by(load => load.tilt().abs()) else panic("there are no shells")
@@ -229,17 +223,12 @@ test "the advice gets any shell off the surface, however many presses that takes
   if dive.body.position.y > 14.0 { return }
 
   pearl = Vector { x: dive.body.position.x + 800.0, y: 400.0 }
-  reef = Reef { pearls: caught + [pearl] }
-  while dive.next_pearl(reef) is not none {
-    if dive.shell.dwell == 14
-        and advise(dive, reef, Forecast(dive, reef, 8)) is :press_now | :close_in {
-      dive.press()
-    }
-
-    dive.advance(reef)
+  var lesson = Lesson { reef: Reef { pearls: caught + [pearl] }, sight: 8, dive }
+  while lesson.dive.next_pearl(lesson.reef) is not none {
+    lesson.advance(Player { looking_every: 28 })
   }
 
-  expect dive.body.position.y > 150.0
+  expect lesson.dive.body.position.y > 150.0
 }
 
 test "a shell that's sinking past a pearl isn't told to wait for a press that comes too late" {
