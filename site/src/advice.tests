@@ -3,6 +3,7 @@ import test_tabs { css, wait }
 import ./rules/waters { Waters }
 import ./testing/screens { tiny }
 import ./testing/steps { dive_into }
+import ./testing/twin { Twin }
 import ./testing/words { message, order }
 
 with test_tabs
@@ -33,4 +34,14 @@ test "a player who floats up is told that the pearl is lost, and then how to div
   expect tab.count(css(".hud .pearl.missed")) == 0
   while tab.count(css(".hud .pearl.missed")) == 0 { wait(500ms) }
   expect message(tab) == ["Wait for the valve to reach chamber 7…"]
+}
+
+test "the advice is to leave the valve alone up to the last pearl, and then to go on" {
+  set_time_limit(180s)
+  var twin = Twin(:kelp)
+  twin.press_on([70, 826, 1246, 1302, 1750, 2338])
+  twin.swim_to(2750)
+  expect message(twin.tab) == ["On course for the pearl. Leave the valve alone."]
+  twin.swim_to(2760)
+  expect message(twin.tab) == ["On to the finish."]
 }

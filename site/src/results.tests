@@ -3,9 +3,10 @@ import ./rules/chart { Chart }
 import ./rules/pilot { Route }
 import ./rules/vector { Vector }
 import ./testing/pixels { on_chart }
-import ./testing/screens { tiny }
+import ./testing/screens { laptop, tiny }
 import ./testing/steps { dive_into }
-import ./testing/words { counts, stars }
+import ./testing/twin { Twin, pilots_presses }
+import ./testing/words { counts, dialogs, message, stars }
 
 with test_tabs
 
@@ -86,6 +87,48 @@ test "a shell that sinks earns nothing, and nor does watching the pilot" {
   expect tab.is_visible("4 of 4 pearls in Glass Lagoon, and a shell of 11 chambers.")
   tab.click("All reefs")
   expect tab.texts(css(".tally"))[0] == "0/4 pearls" and tab.count(css(".earned")) == 0
+}
+
+test "half the pearls are a fair haul, and Escape then shows the menu with their tally" {
+  set_time_limit(180s)
+  var twin = Twin(:arches)
+  tab = twin.tab
+  twin.press_on([266, 406, 798, 994, 1498, 2002])
+  twin.swim_to_the_results()
+  expect dialogs(tab) == ["A fair haul"] and tab.count(css(".results li.earned")) == 0
+  expect tab.is_visible("3 of 6 pearls in Rose Arches, and a shell of 10 chambers.")
+  expect tab.texts(css("dialog .primary")) == ["Back to pearl 3"]
+
+  tab.resize(laptop.0, laptop.1)
+  tab.press("escape")
+  expect dialogs(tab).is_empty() and tab.texts(css(".reef-arches .tally")) == ["3/6 pearls"]
+  expect tab.texts(css(".reef-lagoon .flag")) == ["Dive here"] and tab.count(css(".flag")) == 1
+}
+
+test "two presses that undo each other go over par, which costs just the third star" {
+  set_time_limit(180s)
+  var twin = Twin(:arches)
+  tab = twin.tab
+  twin.press_on([100, 100])
+  twin.press_on(pilots_presses)
+  twin.swim_to_the_results()
+  expect twin.session.dive.ticks == 3740 and dialogs(tab) == ["A full string of pearls"]
+  expect stars(tab) == ["6 of 6", "0 scrapes", "12 presses, par 10"]
+  expect tab.texts(css(".results li .sr-only")) == ["Earned:", "Earned:", "Not earned:"]
+  expect tab.texts(css(".results li.earned small")) == ["6 of 6", "0 scrapes"]
+}
+
+test "the pilot's presses clear the last named reef, and the next is an uncharted one" {
+  set_time_limit(240s)
+  var twin = Twin(:grotto)
+  tab = twin.tab
+  twin.press_on(copy twin.session.chart.route.presses)
+  twin.swim_to_the_results()
+  expect dialogs(tab) == ["Like clockwork"] and counts(tab) == ["17 par 17", "0"]
+  expect tab.is_visible("8 of 8 pearls in Lantern Grotto, and a shell of 15 chambers.")
+  tab.click("Next reef")
+  expect tab.texts(css("h1"))[0].starts_with("Uncharted No.")
+  expect message(tab) == ["Get ready. Space, a click or a tap presses the valve."]
 }
 
 // Leaves a dive in the lagoon alone, up to the frame on which it ends and is recorded.

@@ -8,7 +8,7 @@ import ../testing/digits { digit_at }
 import ../testing/pixels { first_camera, ring_color, ring_points }
 import ../testing/steps { FixedAtlas, dive_into }
 import ../testing/twin { Twin }
-import ../testing/words { order }
+import ../testing/words { message, order }
 
 with test_tabs
 
@@ -39,6 +39,7 @@ fn Picture.color_at(self, point: Vector) -> TestColor {
 
 const water_color = TestColor { r: 0x16, g: 0x68, b: 0xc4, a: 255 }
 const air_color = TestColor { r: 0xfb, g: 0xf3, b: 0xdf, a: 255 }
+const advised_gold = TestColor { r: 0xff, g: 0xd2, b: 0x1f, a: 255 }
 const valve_red = TestColor { r: 0xff, g: 0x6b, b: 0x5e, a: 255 }
 
 // Looks round the point where the physics has a chamber's weight, since its number or the valve's
@@ -158,6 +159,24 @@ test "the chamber that's ringed on the dial is the one that a press would change
   expect order(tab).ends_with(" {7 - place}")
   dial = on_dial(tab, Shell(), 2.5.to_radians())
   expect [0, 1, 2, 3, 4].filter(it => dial.outline_of(it) == valve_red) == [place]
+}
+
+// The numbers of the chambers that the dial outlines in gold.
+fn outlined_in_gold(twin: Twin) -> List<Int> {
+  dial = on_dial(twin.tab, twin.session.dive.shell, twin.session.dive.body.tilt)
+  [7, 6, 5, 4, 3, 2, 1].filter(number => dial.outline_of(7 - number) == advised_gold)
+}
+
+test "the dial outlines in gold just the chamber that the advice names, and none in Get ready" {
+  set_time_limit(120s)
+  var twin = Twin(:kelp)
+  twin.press_r()
+  twin.look_while_still(it => expect outlined_in_gold(it) == [])
+  twin.wait_until_moving()
+  twin.look(it => {
+    expect message(it.tab) == ["Wait for the valve to reach chamber 5…"]
+    expect outlined_in_gold(it) == [5]
+  })
 }
 
 test "the ring has a radius of 44, and of 46 after the first pearl" {

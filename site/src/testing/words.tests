@@ -16,6 +16,7 @@ pub fn message(tab: BrowserTab) -> List<Text> { tab.texts(css(".message p")) }
 // The heading of each dialog that's open.
 pub fn dialogs(tab: BrowserTab) -> List<Text> { tab.texts(css("dialog h2")) }
 
+// The figures beside the three stars in the results.
 pub fn stars(tab: BrowserTab) -> List<Text> { tab.texts(css(".results li small")) }
 
 // Whether a player's dive in Rose Arches is about to begin.
