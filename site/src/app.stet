@@ -8,7 +8,7 @@ import ./menu { Menu }
 import ./paint/scene { paint_scene }
 import ./pause { PauseDialog }
 import ./results { ResultsDialog }
-import ./rules/session { Session, short_frame }
+import ./rules/session { Session, longest_run }
 import ./settings
 import ./sound { Speaker, WebAudio }
 import ./taps
@@ -17,7 +17,7 @@ with Speaker = WebAudio {}
 with Atlas = RandomAtlas {}
 
 // However long a frame stalls, no one run of the dive carries the valve past a chamber.
-claim before Session.run(_, seconds) { not (seconds > short_frame) }
+claim before Session.run(_, seconds) { not (seconds > longest_run) }
 
 // Every press goes through the one function that refuses it while the dive stands still.
 claim never uses Session.press except [game.press]

@@ -5,17 +5,17 @@ import ./rules/advice { Advice, advise }
 import ./rules/chart { Chart }
 import ./rules/forecast { Forecast }
 import ./rules/logbook { Logbook }
-import ./rules/session { Event, Helm, Session, short_frame }
+import ./rules/session { Event, Helm, Session, longest_run }
 import ./rules/waters { Waters, uncharted_reefs }
 import ./scenery { Scenery }
 import ./settings
 import ./sound
 
-// A frame that takes longer than this slows the game, and doesn't skip a chamber.
+// A frame that takes longer than this, in real seconds, slows the game and doesn't skip a chamber.
 const longest_frame = 0.1
 
-// A dive waits this long before it begins, so the second half of a double click is no press.
-const winding_seconds = 1.2
+// "Get ready" lasts this long before a dive, so the second half of a double click is no press.
+const get_ready_seconds = 1.2
 
 // The results wait this long, so a press that was meant for the valve doesn't work their buttons.
 const stopping_seconds = 1.0
@@ -28,7 +28,7 @@ const hurried_pace = 4.0
 // The pilot swims behind the menu.
 pub type Phase =
   | menu
-  | winding(seconds_left: F64)
+  | getting_ready(seconds_left: F64)
   | swimming
   | paused
   | stopping(seconds_left: F64)
@@ -59,9 +59,10 @@ pub live advice: Advice? = if is_steering() and @session.chart.waters.is_guided(
 fn is_steering() -> Bool { @phase == :swimming and @session.helm == :player }
 
 pub fn pose() -> Pose {
+  shell = @session.dive.shell
   favored = match @advice {
     some(:wait_for(chamber)) => some(chamber)
-    some(:press_now | :close_in) => some(@session.dive.shell.number_of(@session.dive.shell.valve))
+    some(given) if given.urges_press() => some(shell.number_of(shell.valve))
     else => none
   }
 
@@ -94,7 +95,7 @@ fn begin(chart: Frozen<Chart>, helm: Helm) {
 
   sound.wake()
   load(chart, helm)
-  interrupt(:winding(winding_seconds))
+  interrupt(:getting_ready(get_ready_seconds))
 }
 
 // Takes a player's dive back to its last pearl, or starts it over if there's none to go back to.
@@ -107,7 +108,7 @@ pub fn wind_back() {
 
   if @session.wind_back() {
     @scenery = Scenery(@session)
-    interrupt(:winding(winding_seconds))
+    interrupt(:getting_ready(get_ready_seconds))
   } else {
     start_over(:player)
   }
@@ -132,17 +133,17 @@ fn interrupt(next: Phase) {
 }
 
 pub fn pause() {
-  claim if old @phase is :swimming | :winding(_) { @holds.is_empty() }
+  claim if old @phase is :swimming | :getting_ready(_) { @holds.is_empty() }
 
-  if @phase is :swimming | :winding(_) { interrupt(:paused) }
+  if @phase is :swimming | :getting_ready(_) { interrupt(:paused) }
 }
 
 pub fn resume() {
-  if @phase == :paused { @phase = :winding(winding_seconds / 2.0) }
+  if @phase == :paused { @phase = :getting_ready(get_ready_seconds / 2.0) }
 }
 
 pub fn hurry(hold: Hold) {
-  spec is_diving = old @phase is :swimming | :winding(_)
+  spec is_diving = old @phase is :swimming | :getting_ready(_)
   claim every other: Hold {
     @holds.has(other) == ((old @holds).has(other) or (is_diving and other == hold))
   }
@@ -150,7 +151,7 @@ pub fn hurry(hold: Hold) {
   claim never uses Session.press
   claim identical(@phase, old @phase)
 
-  if @phase is :swimming | :winding(_) { @holds.add(hold) }
+  if @phase is :swimming | :getting_ready(_) { @holds.add(hold) }
 }
 
 pub fn let_go(hold: Hold) {
@@ -200,8 +201,8 @@ fn run_frame(seconds: F64) {
   claim never uses Session.wind_back
 
   // A hold doesn't shorten the time that a dive stands still.
-  claim if old @phase is :winding(left) and left > seconds {
-    identical(@phase, Phase.winding(left - seconds))
+  claim if old @phase is :getting_ready(left) and left > seconds {
+    identical(@phase, Phase.getting_ready(left - seconds))
   }
 
   claim if old @phase is :stopping(left) and left > seconds {
@@ -210,9 +211,9 @@ fn run_frame(seconds: F64) {
 
   match @phase {
     :menu => show_off(seconds)
-    :winding(left) => {
+    :getting_ready(left) => {
       @scenery.run(seconds, @session)
-      @phase = if left > seconds { :winding(left - seconds) } else { :swimming }
+      @phase = if left > seconds { :getting_ready(left - seconds) } else { :swimming }
     }
     :swimming => {
       swim_at_pace(seconds)
@@ -238,13 +239,13 @@ fn swim_at_pace(seconds: F64) {
   }
 
   // On a very slow screen, seeing the valve in every chamber comes before hurrying.
-  swim(min(seconds * pace(), short_frame))
+  swim(min(seconds * pace(), longest_run))
 }
 
 fn pace() -> F64 {
   if @is_hurrying { return hurried_pace }
 
-  is_coached = @session.chart.waters == :lagoon and @advice is some(:press_now | :close_in)
+  is_coached = @session.chart.waters == :lagoon and @advice is some(advice) and advice.urges_press()
   if is_coached { coached_pace } else if settings.is_slow { slow_pace } else { 1.0 }
 }
 

@@ -43,12 +43,12 @@ pub view Hud() {
   }
   if game.phase is not :paused | :finished { <HurryButton/> }
   <div class="message" role="status">
-    if game.phase is :winding(_) and game.session.is_just_wound_back() {
+    if game.phase is :getting_ready(_) and game.session.is_just_wound_back() {
       <p>"Back at pearl {@score.pearls}. Get ready."</p>
-    } else if game.phase is :winding(_) and game.session.helm == :player {
+    } else if game.phase is :getting_ready(_) and game.session.helm == :player {
       <p>"Get ready. Space, a click or a tap presses the valve."</p>
     } else if game.advice is some(advice) {
-      <p class.urgent={advice is :press_now | :close_in}>{advice.words()}</p>
+      <p class.urgent={advice.urges_press()}>{advice.words()}</p>
     } else if game.session.helm == :pilot and game.phase != :finished {
       <p>"The pilot is swimming the route that the pearls were laid on."</p>
     }

@@ -82,7 +82,7 @@ pub fn key_up(event: KeyEvent) {
   if event.code == @hurry_code { game.let_go(:key) }
 
   // Some browsers click the focused button when Space comes up, whatever became of its keydown.
-  if event.key == " " and game.phase is :winding(_) | :swimming | :stopping(_) {
+  if event.key == " " and game.phase is :getting_ready(_) | :swimming | :stopping(_) {
     event.prevent_default()
   }
 }

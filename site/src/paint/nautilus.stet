@@ -157,11 +157,11 @@ fn paint_body(pen: Pen, ticks: Int, lens: Lens) {
 }
 
 fn paint_valve(pen: Pen, shell: Shell, pose: Pose, lens: Lens) {
-  lane = if pose.is_on_dial { dial_rail } else { rail }
+  valve_rail = if pose.is_on_dial { dial_rail } else { rail }
   steps = shell.fills.size * 4
   trace_line(
     pen,
-    List.filled_by(steps + 1, i => lens.spot(max(F64(i) / 4.0 - pose.newness, 0.0), lane)),
+    List.filled_by(steps + 1, i => lens.spot(max(F64(i) / 4.0 - pose.newness, 0.0), valve_rail)),
   )
   stroke(pen, "#b98232", 0.014)
 

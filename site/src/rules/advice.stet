@@ -116,6 +116,9 @@ fn miss(course: Course, pearl: Vector) -> F64 {
   (last.y + slope * (pearl.x - last.x) - pearl.y).abs()
 }
 
+// Whether it's to press on this tick, either to catch the pearl or to get closer.
+pub fn Advice.urges_press(self) -> Bool { self is :press_now | :close_in }
+
 pub fn Advice.words(self) -> Text {
   match self {
     :on_course => "On course for the pearl. Leave the valve alone."

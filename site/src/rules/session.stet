@@ -6,8 +6,9 @@ import ./logbook { Score }
 import ./shell { Fill, ticks_per_beat }
 import ./vector { Vector }
 
-// The page proves that it never runs a dive for longer than this at once, in seconds.
-pub const short_frame = 0.2
+// The page proves that it never runs a dive for longer than this at once, in seconds of the
+// dive's own time.
+pub const longest_run = 0.2
 
 // A bookmark has to be this far behind, so that winding back again at once goes one pearl further.
 const least_rewind = ticks_per_second
@@ -184,10 +185,10 @@ pub fn Session.run(edit self, seconds: F64) -> List<Event> {
 
   claim @press_ticks == old @press_ticks
 
-  // It keeps time to within a tick. So a short frame is well under a beat, and the valve is seen in
-  // every chamber.
+  // It keeps time to within a tick. So the longest run is well under a beat, and the valve is seen
+  // in every chamber.
   claim @is_over() or (F64(@dive.ticks - old @dive.ticks) - seconds * 60.0).abs() <= 1.001
-  claim if seconds <= short_frame { @dive.ticks - old @dive.ticks <= ticks_per_beat / 2 }
+  claim if seconds <= longest_run { @dive.ticks - old @dive.ticks <= ticks_per_beat / 2 }
 
   var events = List<Event>()
   (whole, spare) = ticks_due(@spare, seconds)
@@ -218,7 +219,7 @@ fn ticks_due(spare: F64, seconds: F64) -> (Int, F64) {
   require 0.0 <= spare <= 1.0, 0.0 <= seconds <= 1e6
   claim result.0 >= 0 and 0.0 <= result.1 <= 1.0
   claim (F64(result.0) - seconds * 60.0).abs() <= 1.001
-  claim if seconds <= short_frame { result.0 <= ticks_per_beat / 2 }
+  claim if seconds <= longest_run { result.0 <= ticks_per_beat / 2 }
 
   due = spare + seconds * F64(ticks_per_second)
   (due.floor().to_int_clamped(), due - due.floor())
