@@ -10,8 +10,9 @@ pub fn paint_forecast(pen: Pen, forecast: Forecast, boldness: F64) {
   for branch in forecast.later { paint_branch(pen, forecast, branch, boldness) }
   paint_spine(pen, forecast.unpressed, boldness)
 
-  color = if forecast.is_time_to_press() { gold } else { valve_color }
-  if forecast.is_time_to_press() {
+  is_gold = forecast.is_gold(forecast.pressed)
+  color = if is_gold { gold } else { valve_color }
+  if is_gold {
     paint_course(pen, forecast.pressed, gold, 0.25, 16.0 * boldness)
   }
 
@@ -29,7 +30,7 @@ pub fn branch_opacity(forecast: Forecast, beats_away: Int) -> F64 {
 }
 
 fn paint_branch(pen: Pen, forecast: Forecast, branch: Branch, boldness: F64) {
-  if branch.course.catches_pearl() and not forecast.unpressed.catches_pearl() {
+  if forecast.is_gold(branch.course) {
     paint_course(pen, branch.course, gold, 0.85, 2.6 * boldness)
   } else {
     opacity = branch_opacity(forecast, branch.beats_away)

@@ -1,6 +1,6 @@
 // The numbers on the forecast's lines. Each is on its own line, and clear of the others.
 import browser
-import ../rules/forecast { Course, Forecast }
+import ../rules/forecast { Branch, Course, Forecast }
 import ../rules/vector { Vector }
 import ./courses { branch_opacity, white }
 import ./strokes { Pen, disc, faded, gold, label, valve_color }
@@ -10,6 +10,10 @@ const label_point = 24
 
 // Only a gold number comes nearer than this to the start of its line.
 const earliest_point = 12
+
+// The number for a press right now is larger than those for later ones.
+const now_radius = 14.0
+const later_radius = 10.5
 
 const cross_radius = 13.0
 
@@ -25,7 +29,10 @@ pub data Number { chamber: Int, beats_away: Int, is_gold: Bool, place: Disc }
 // `chamber` is the one that a press would change now, and `water` is the color behind the numbers.
 pub fn paint_line_numbers(pen: Pen, forecast: Forecast, chamber: Int, boldness: F64, water: Str) {
   // A player who needs a press is shown the number of each chamber that would catch the pearl.
-  claim if forecast.is_time_to_press() { label(text: "{chamber}") called }
+  claim if forecast.pressed.catches_pearl() and not forecast.unpressed.catches_pearl() {
+    label(text: "{chamber}") called
+  }
+
   claim forecast.unpressed.catches_pearl() or every branch in forecast.later {
     if branch.course.catches_pearl() { label(text: "{branch.chamber}") called }
   }
@@ -64,7 +71,8 @@ fn paint_number(pen: Pen, number: Number, color: Str) {
 // No number is astray, and each press that's needed for the pearl has one.
 spec fn is_numbering(numbers: [Number], forecast: Forecast, chamber: Int) -> Bool {
   (every number in numbers { is_on_its_line(number, forecast, chamber) })
-    and (not forecast.is_time_to_press() or has_chamber(numbers, chamber))
+    and (forecast.unpressed.catches_pearl()
+      or if forecast.pressed.catches_pearl() { has_chamber(numbers, chamber) })
     and (forecast.unpressed.catches_pearl() or every branch in forecast.later {
       if branch.course.catches_pearl() { has_chamber(numbers, branch.chamber) }
     })
@@ -119,7 +127,6 @@ fn are_apart(numbers: [Number]) -> Bool {
 fn place_at_size(forecast: Forecast, chamber: Int, boldness: F64) -> List<Number> {
   claim is_numbering(result, forecast, chamber) and only_gold_can_crowd(result)
 
-  is_on_course = forecast.unpressed.catches_pearl()
   var numbers = List<Number>()
 
   // A later line is a shorter one, and has fewer places to choose from.
@@ -128,44 +135,59 @@ fn place_at_size(forecast: Forecast, chamber: Int, boldness: F64) -> List<Number
       number.is_gold and is_on_its_line(number, forecast, chamber)
     }
 
-    invariant is_on_course or every done in at + 1..forecast.later.size {
+    invariant forecast.unpressed.catches_pearl() or every done in at + 1..forecast.later.size {
       if forecast.later[done].course.catches_pearl() {
         has_chamber(numbers, forecast.later[done].chamber)
       }
     }
 
-    if is_on_course or not branch.course.catches_pearl() { continue }
-    place = room_for_gold(branch.course, 10.5 * boldness, numbers)
-    numbers.push(Number {
-      chamber: branch.chamber,
-      beats_away: branch.beats_away,
-      is_gold: true,
-      place,
-    })
+    if forecast.is_gold(branch.course) {
+      add_number(edit numbers, forecast, line_of(branch), boldness)
+    }
   }
 
-  if forecast.is_time_to_press() {
-    place = room_for_gold(forecast.pressed, 14.0 * boldness, numbers)
-    numbers.push(Number { chamber, beats_away: 0, is_gold: true, place })
-  } else if room_for_plain(forecast.pressed, 14.0 * boldness, numbers, []) is some(place) {
-    numbers.push(Number { chamber, beats_away: 0, is_gold: false, place })
-  }
+  add_number(
+    edit numbers,
+    forecast,
+    Line { chamber, beats_away: 0, course: forecast.pressed },
+    boldness,
+  )
 
   crosses = [forecast.unpressed.scrape(), forecast.pressed.scrape()].filter_map(
     it => it.map(center => Disc { center, radius: cross_radius })
   )
   for branch in forecast.later {
-    if branch.course.catches_pearl() and not is_on_course { continue }
-    place = room_for_plain(branch.course, 10.5 * boldness, numbers, crosses) else continue
-    numbers.push(Number {
-      chamber: branch.chamber,
-      beats_away: branch.beats_away,
-      is_gold: false,
-      place,
-    })
+    if forecast.is_gold(branch.course) { continue }
+    add_number(edit numbers, forecast, line_of(branch), boldness, crosses: crosses)
   }
 
   numbers
+}
+
+// The line for a press, now or later.
+data Line { chamber: Int, beats_away: Int, course: read Course }
+
+fn line_of(branch: Branch) -> Line {
+  Line { chamber: branch.chamber, beats_away: branch.beats_away, course: branch.course }
+}
+
+// A line that isn't gold goes without its number if there's no room for it.
+fn add_number(
+  edit numbers: List<Number>,
+  forecast: Forecast,
+  line: Line,
+  boldness: F64,
+  crosses: [Disc] = [],
+) {
+  is_gold = forecast.is_gold(line.course)
+  radius = boldness * if line.beats_away == 0 { now_radius } else { later_radius }
+  place = if is_gold {
+    room_for_gold(line.course, radius, numbers)
+  } else {
+    room_for_plain(line.course, radius, numbers, crosses) else return
+  }
+
+  numbers.push(Number { chamber: line.chamber, beats_away: line.beats_away, is_gold, place })
 }
 
 fn room_for_gold(course: Course, radius: F64, numbers: [Number]) -> Disc {

@@ -48,10 +48,12 @@ pub fn Forecast.new(dive: Dive, reef: Reef, seconds: Int) -> Forecast {
   }
 }
 
-// Whether a press on this tick would turn a miss into a catch.
-pub fn Forecast.is_time_to_press(self) -> Bool {
-  @pressed.catches_pearl() and not @unpressed.catches_pearl()
+// The line for a press, and its number, are gold if that press would turn a miss into a catch.
+pub fn Forecast.is_gold(self, line: Course) -> Bool {
+  line.catches_pearl() and not @unpressed.catches_pearl()
 }
+
+pub fn Forecast.is_time_to_press(self) -> Bool { @is_gold(@pressed) }
 
 // The first press to come that would catch the pearl.
 pub fn Forecast.next_chance(self) -> read Branch? {
