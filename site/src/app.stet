@@ -2,16 +2,17 @@ import browser
 import page
 import ./game { Atlas, RandomAtlas }
 import ./hud { Hud }
+import ./hurry
 import ./instruments { Instruments }
 import ./keys
 import ./menu { Menu }
 import ./paint/scene { paint_scene }
 import ./pause { PauseDialog }
+import ./pointer
 import ./results { ResultsDialog }
 import ./rules/session { Session, longest_run }
 import ./settings
 import ./sound { Speaker, WebAudio }
-import ./taps
 
 with Speaker = WebAudio {}
 with Atlas = RandomAtlas {}
@@ -23,13 +24,13 @@ claim before Session.run(_, seconds) { not (seconds > longest_run) }
 claim never uses Session.press except [game.press]
 
 // Only the player's own keys and pointer make one.
-claim never uses game.press except [keys.space_down, keys.pointer_down, keys.click]
+claim never uses game.press except [keys.space_down, pointer.valve_down, pointer.dial_click]
 
 // A dive is wound back only by the function that also stands it still.
 claim never uses Session.wind_back except [game.wind_back]
 
 // Only F and the Hurry button begin a hold.
-claim never uses game.hurry except [keys.hurry_key_down, keys.hurry_pointer_down]
+claim never uses game.hurry except [keys.hurry_key_down, hurry.pointer_down]
 
 // With the sound off, no tone is started.
 claim before sound.play(_, _) { settings.has_sound }
@@ -42,15 +43,15 @@ view Page() {
     class="dark"
     on.keydown={keys.key_down(event)}
     on.keyup={keys.key_up(event)}
-    on.pointerdown={taps.pointer_down(event)}
-    on.pointerup={await taps.pointer_up(event)}
+    on.pointerdown={pointer.finger_landed(event)}
+    on.pointerup={await pointer.finger_lifted(event)}
     on.contextmenu={game.let_go(:key)}
   >
     <canvas
       id="sea"
       role="img"
       aria-label="The nautilus, swimming through {game.session.chart.title()}"
-      on.pointerdown={keys.pointer_down(event)}
+      on.pointerdown={pointer.valve_down(event)}
       on.mount={await paint_sea(element)}
     ></canvas>
     if game.phase == :menu {

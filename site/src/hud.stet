@@ -1,7 +1,7 @@
 // What's written over the sea during a dive.
 import icons { Icon }
 import ./game
-import ./keys
+import ./hurry { HurryButton }
 import ./settings
 import ./winding { BackButton }
 
@@ -41,7 +41,7 @@ pub view Hud() {
       on.mousedown={event.prevent_default()}
     />
   }
-  if game.phase is not :paused | :finished { <HurryButton/> }
+  if game.phase is not :paused | :finished { <HurryButton class="plain hurry"/> }
   <div class="message" role="status">
     if game.phase is :getting_ready(_) and game.session.is_just_wound_back() {
       <p>"Back at pearl {@score.pearls}. Get ready."</p>
@@ -56,23 +56,4 @@ pub view Hud() {
 
   // Nothing is laid out over this, and the camera keeps the shell inside it.
   <div id="lane"></div>
-}
-
-// It never takes the focus, since the keyboard has F. A long touch mustn't open a menu.
-view HurryButton() {
-  <button
-    class="plain hurry"
-    tabindex="-1"
-    aria-keyshortcuts="F"
-    aria-pressed={game.is_hurrying}
-    on.pointerdown={keys.hurry_pointer_down(event)}
-    on.pointermove={keys.hurry_pointer_move(event)}
-    on.pointerup={keys.hurry_pointer_up(event)}
-    on.pointercancel={keys.hurry_pointer_up(event)}
-    on.mousedown={event.prevent_default()}
-    on.contextmenu={event.prevent_default()}
-  >
-    <Icon name={icons.fast_forward}/>
-    "Hurry"
-  </button>
 }

@@ -1,9 +1,9 @@
 // The instruments: a large view of the shell, which is also the valve's button, and its gauges.
 import browser
 import ./game
-import ./keys
 import ./paint/nautilus { Pose, paint_nautilus }
 import ./paint/strokes { fit }
+import ./pointer
 import ./rules/vector { Vector }
 
 live shell = game.session.dive.shell
@@ -12,8 +12,13 @@ live tilt = @shell.load().tilt().to_degrees().round().to_int_clamped()
 live verb = if @shell.fills[@shell.valve] == :full { "Drain" } else { "Flood" }
 
 pub view Instruments() {
-  <section class="instruments" aria-label="Instruments" on.pointerdown={keys.pointer_down(event)}>
-    <button class="plain dial" aria-label="Press the valve" autofocus on.click={keys.click(event)}>
+  <section class="instruments" aria-label="Instruments" on.pointerdown={pointer.valve_down(event)}>
+    <button
+      class="plain dial"
+      aria-label="Press the valve"
+      autofocus
+      on.click={pointer.dial_click(event)}
+    >
       <canvas aria-hidden="true" on.mount={await paint_dial(element)}></canvas>
     </button>
     <p class="order">"{@verb} {@shell.number_of(@shell.valve)}"</p>
