@@ -1,8 +1,13 @@
 // The explanation, and the button that opens it.
 import icons { Icon }
 import widgets/dialog
-import widgets/shortcuts
+import widgets/shortcuts { Command }
 import ./keys
+
+// The list of keys has F, and then the shortcuts. Its rows only need ids that differ.
+const listed_keys: List<Command<Text>> = [
+  Command<Text> { id: "hurry", label: "Hurry, while it's held", keys: "f" },
+] + keys.commands.map(it => Command<Text> { id: it.id.name, label: it.label, keys: it.keys })
 
 pub view HelpButton() {
   var is_open = false
@@ -35,7 +40,7 @@ pub view HelpButton() {
         "Hold " <kbd>"F"</kbd> " or the “Hurry” button to go four times as fast. It costs no stars."
       </p>
       <Legend/>
-      <shortcuts.Sheet commands={keys.commands} class="keys"/>
+      <shortcuts.Sheet commands={listed_keys} class="keys"/>
       <footer><button class="primary" on.click={@is_open = false}>"Got it"</button></footer>
     </dialog.Dialog>
   }

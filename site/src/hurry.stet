@@ -1,6 +1,7 @@
 // The Hurry button, and the holds that pointers have on it. F's hold is in keys.stet.
 import icons { Icon }
 import ./game { Hold }
+import ./modifiers { is_modified_click }
 import ./pointer
 
 // It never takes the focus, since the keyboard has F. A long touch mustn't open a menu.
@@ -31,7 +32,7 @@ pub fn pointer_down(event: PointerEvent) {
   claim never uses game.press
   claim identical(pointer.last_pressed_at, old pointer.last_pressed_at)
 
-  if event.button != 0 or event.ctrl or event.alt or event.meta { return }
+  if event.button != 0 or is_modified_click(event) { return }
   game.hurry(hold_of(event))
 }
 

@@ -1,12 +1,13 @@
 // The keyboard.
 import widgets/shortcuts { Command }
 import ./game
+import ./modifiers { is_modified_key }
 import ./settings
 
-pub type Shortcut = hurry | pause | wind_back | start_over | toggle_sound
+// Space and F aren't shortcuts. Space has to work whichever button has the focus, and F is held.
+pub type Shortcut = pause | wind_back | start_over | toggle_sound
 
 pub const commands: List<Command<Shortcut>> = [
-  Command { id: Shortcut.hurry, label: "Hurry, while it's held", keys: "f" },
   Command { id: Shortcut.pause, label: "Pause", keys: "escape" },
   Command { id: Shortcut.wind_back, label: "Wind back", keys: "z" },
   Command { id: Shortcut.start_over, label: "Start over", keys: "r" },
@@ -33,7 +34,10 @@ pub fn dialog_key_down(event: KeyEvent) {
   if event.repeat and event.key is " " | "Enter" | "Escape" { event.prevent_default() }
 
   // Escape is left to close the dialog.
-  if not event.repeat and event.key != "Escape" { run_shortcut(event) }
+  if event.repeat or event.key == "Escape" { return }
+
+  // F does nothing here, and the browser mustn't act on it either.
+  if shortcuts.keys_of(event) == "f" { event.prevent_default() } else { run_shortcut(event) }
 }
 
 // Space works the valve whichever button has the focus, and holding it down is one press.
@@ -42,7 +46,7 @@ pub fn space_down(event: KeyEvent) {
   claim game.press.calls.size == if is_plain and not event.repeat { 1 } else { 0 }
 
   event.prevent_default()
-  if event.ctrl or event.alt or event.meta { return }
+  if is_modified_key(event) { return }
   if not event.repeat { _ = game.press() }
 }
 
@@ -52,7 +56,7 @@ pub fn hurry_key_down(event: KeyEvent) {
   claim game.hurry called == (is_plain and not event.repeat)
   claim never uses game.press
 
-  if event.ctrl or event.alt or event.meta { return }
+  if is_modified_key(event) { return }
   event.prevent_default()
   if event.repeat { return }
   @hurry_code = event.code
@@ -62,8 +66,8 @@ pub fn hurry_key_down(event: KeyEvent) {
 pub fn key_down(event: KeyEvent) {
   if game.phase == :menu { return }
 
-  // F does nothing with these held, and with Command a Mac wouldn't say when it came up.
-  if event.ctrl or event.alt or event.meta { game.let_go(:key) }
+  // F does nothing with a modifier held, and with Command a Mac wouldn't say when it came up.
+  if is_modified_key(event) { game.let_go(:key) }
 
   if event.key == " " {
     space_down(event)
@@ -90,7 +94,6 @@ fn run_shortcut(event: KeyEvent) {
     some(:wind_back) => game.wind_back()
     some(:start_over) => game.start_over(:player)
     some(:toggle_sound) => settings.toggle_sound()
-    // F is listed only for the help.
-    some(:hurry) | none => {}
+    none => {}
   }
 }

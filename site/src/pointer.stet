@@ -7,6 +7,7 @@
 //   are down, wherever it landed, since a browser withholds its clicks beside any finger at all.
 import browser
 import ./game
+import ./modifiers { is_modified_click }
 
 const together_ms = 100.0
 
@@ -34,7 +35,7 @@ pub fn valve_down(event: PointerEvent) {
     identical(@last_pressed_at, some(event.time_stamp))
   }
 
-  if event.button != 0 or event.ctrl or event.alt or event.meta { return }
+  if event.button != 0 or is_modified_click(event) { return }
   if event.touch and @last_pressed_at is some(at) and lands_with(at, event) { return }
   if game.press() and event.touch { @last_pressed_at = event.time_stamp }
 }
@@ -44,7 +45,7 @@ pub fn dial_click(event: PointerEvent) {
   spec is_plain = not (event.ctrl or event.alt or event.meta)
   claim game.press.calls.size == if event.click_count == 0 and is_plain { 1 } else { 0 }
 
-  if event.ctrl or event.alt or event.meta { return }
+  if is_modified_click(event) { return }
   if event.click_count == 0 { _ = game.press() }
 }
 
