@@ -1,4 +1,5 @@
 @import "stet/look";
+@import "./layout.css";
 
 @palette { color: #e2b25a; gray: cool }
 
@@ -11,27 +12,12 @@
   --glass: #061826d9;
   --edge: #e2b25a55;
   --font-heading: "Iowan Old Style", "Palatino Linotype", Palatino, Georgia, serif;
-  --dial: clamp(130px, min(33vh, 21vw), 300px);
-
-  /* On a wide screen the shell's lane runs from top to bottom, and every box is to one side of it. */
-  --lane-left: max(var(--dial) + 24px, 236px);
-  --lane-right: max(var(--lane-left) + 17vw, 37vw);
   background: var(--ink);
-}
-
-@media (max-width: 900px) {
-  :root { --lane-left: calc(var(--dial) + 24px) }
-}
-
-@media (orientation: portrait) {
-  :root { --dial: min(27vh, 60vw) }
 }
 
 main {
   position: fixed;
   inset: 0;
-  display: flex;
-  flex-direction: column;
   overflow: hidden;
   color: var(--cream);
   user-select: none;

@@ -1,15 +1,8 @@
-.instruments {
-  position: absolute;
-  left: 18px;
-  bottom: 16px;
-  width: max-content;
-  display: grid;
-  justify-items: center;
-}
+/* How the parts look. Their places, and any size that depends on the screen, are in layout.css. */
+
+.instruments { width: max-content; display: grid; justify-items: center }
 
 .dial {
-  width: var(--dial);
-  height: var(--dial);
   padding: 0;
   border: 5px solid var(--brass);
   border-radius: 50%;
@@ -39,7 +32,7 @@ canvas { display: block; width: 100%; height: 100% }
   font-variant-numeric: tabular-nums;
 }
 
-.gauges { display: flex; gap: 6px; margin: 6px 0 0 }
+.gauges { gap: 6px; margin: 6px 0 0 }
 
 .gauges div {
   display: flex;
@@ -55,17 +48,3 @@ canvas { display: block; width: 100%; height: 100% }
 
 dt { color: var(--brass); font-size: 0.75rem }
 dd { margin: 0; font-size: 0.85rem; font-weight: 700; font-variant-numeric: tabular-nums }
-
-@media (orientation: portrait) {
-  .instruments { position: relative; inset: auto; align-self: center; margin: 6px 0 10px }
-}
-
-/* Side by side, they'd reach into the shell's lane. */
-@media (max-width: 900px) and (orientation: landscape) {
-  .gauges { flex-direction: column }
-}
-
-@media (max-height: 480px) and (orientation: landscape) {
-  .instruments { left: 10px; bottom: 8px }
-  .gauges { display: none }
-}
