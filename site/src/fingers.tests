@@ -2,7 +2,7 @@
 import random
 import test_tabs { css, wait }
 import ./testing/screens { laptop, shrink, use_a_touch_screen }
-import ./testing/steps { dive_into, finger_on, tap_beside, wait_until_moving }
+import ./testing/steps { dive_into, expect_get_ready, finger_on, tap_beside }
 import ./testing/twin { after_a_miss }
 import ./testing/words { counts, dialogs, is_hurrying, is_lit, order }
 
@@ -106,11 +106,11 @@ test "with a finger left on Hurry, another winds back twice, pauses and resumes"
   tap_beside(tab, "Back to pearl 1")
   expect tab.is_visible("Back at pearl 1. Get ready.") and counts(tab)[0] == "2 par 10"
   tab.set_frame_rate(60)
-  wait_until_moving(tab)
+  expect_get_ready(tab)
   tap_beside(tab, "Pause")
   expect dialogs(tab) == ["Paused"]
   tap_beside(tab, "Resume")
-  wait_until_moving(tab, 600ms)
+  expect_get_ready(tab, 600ms)
   expect not is_hurrying(tab) and counts(tab)[0] == "2 par 10"
 
   // It takes a fresh hold to hurry again.

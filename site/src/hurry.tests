@@ -5,7 +5,7 @@ import ./rules/chart { Chart }
 import ./rules/session { Session }
 import ./rules/waters { Waters }
 import ./testing/screens { Screen, tiny, use_a_touch_screen }
-import ./testing/steps { dive_into, finger_on, open_menu, wait_until_moving }
+import ./testing/steps { dive_into, expect_get_ready, finger_on, open_menu }
 import ./testing/twin { Twin, pilots_presses }
 import ./testing/words { chamber, counts, dialogs, is_hurrying, is_lit, order, stars }
 
@@ -14,7 +14,7 @@ with test_tabs
 // A dive in Rose Arches on its first moving frame, since these tests count its ticks.
 fn under_way(screen: Screen = tiny) -> BrowserTab {
   tab = dive_into(:arches, screen, after: 0ms, frame_rate: 60)
-  wait_until_moving(tab)
+  expect_get_ready(tab)
   tab
 }
 
@@ -36,7 +36,7 @@ test "F held from Get ready swims 240 ticks in the first second, and 60 in one a
   tab = dive_into(:arches, tiny, after: 0ms, frame_rate: 60)
   tab.key_down("f")
   expect not is_lit(tab)
-  wait_until_moving(tab)
+  expect_get_ready(tab)
   wait(1s)
   expect order(tab) == "Flood 6" and is_lit(tab)
   tab.key_up("f")
@@ -73,7 +73,7 @@ test "with Slow clockwork on, a second of F is 240 ticks, and the next second is
   tab.press("escape")
   tab.click("Slow clockwork, with more time to press")
   tab.click("Resume")
-  wait_until_moving(tab, 600ms)
+  expect_get_ready(tab, 600ms)
   tab.key_down("f")
   wait(1s)
   tab.key_up("f")
@@ -86,7 +86,7 @@ test "Glass Lagoon doesn't slow down for its advice while F is held" {
   set_time_limit(120s)
   tab = dive_into(:lagoon, tiny, after: 0ms, frame_rate: 60)
   tab.key_down("f")
-  wait_until_moving(tab)
+  expect_get_ready(tab)
   var was_urged = false
   for _ in 0..30 {
     wait(100ms)
@@ -113,7 +113,7 @@ test "the hurried pilot finishes in 15.6 s, the results wait a second, and the n
   tab.key_repeat("f")
   tab.click("Your turn")
   tab.key_repeat("f")
-  wait_until_moving(tab)
+  expect_get_ready(tab)
   expect not is_hurrying(tab)
 }
 
@@ -134,7 +134,7 @@ test "after a pause, Z, R or leaving the window, it takes a fresh hold to hurry"
     is_paused = way is "escape" | "leaving"
     if is_paused { tab.click("Resume") }
     tab.key_repeat("f")
-    wait_until_moving(tab, if is_paused { 600ms } else { 1200ms })
+    expect_get_ready(tab, if is_paused { 600ms } else { 1200ms })
     tab.key_repeat("f")
     expect not is_hurrying(tab)
     tab.key_up("f")
@@ -190,7 +190,7 @@ test "F that goes down in the menu, the help or the pause doesn't hurry the dive
   if place == "help" { tab.click("Got it") }
   if place == "menu" { tab.press_in("Dive into Rose Arches", "enter") } else { tab.click("Resume") }
   tab.key_repeat("f")
-  wait_until_moving(tab, if place == "menu" { 1200ms } else { 600ms })
+  expect_get_ready(tab, if place == "menu" { 1200ms } else { 600ms })
   expect not is_hurrying(tab)
 }
 
@@ -276,7 +276,7 @@ test "a pause or starting over ends a hold of the button, and letting go then do
       tab.press("escape")
     }
 
-    wait_until_moving(tab, if key == "escape" { 600ms } else { 1200ms })
+    expect_get_ready(tab, if key == "escape" { 600ms } else { 1200ms })
     expect not is_hurrying(tab)
     if key != "escape" { tab.pointer_up() }
     expect counts(tab)[0] == "0 par 10"

@@ -34,9 +34,9 @@ pub fn dive_into(
   tab
 }
 
-// Waits for the frame on which "Get ready" goes, and expects it to have lasted as long as ever.
-// It needs 60 frames a second.
-pub fn wait_until_moving(tab: BrowserTab, stillness: Duration = 1200ms) {
+// Expects "Get ready" to last this long from now, and returns on the frame when it goes. It needs
+// 60 frames a second.
+pub fn expect_get_ready(tab: BrowserTab, stillness: Duration = 1200ms) {
   wait(stillness - 40ms)
   expect tab.screen().contains("Get ready")
   for _ in 0..8 {
