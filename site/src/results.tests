@@ -6,7 +6,7 @@ import ./testing/pixels { on_chart }
 import ./testing/screens { laptop, tiny }
 import ./testing/steps { dive_into }
 import ./testing/twin { Twin, pilots_presses }
-import ./testing/words { counts, dialogs, message, stars }
+import ./testing/words { counts, dialogs, message, order, stars }
 
 with test_tabs
 
@@ -27,6 +27,18 @@ fn follow_the_advice(tab: BrowserTab) -> Int {
   }
 
   panic("the dive didn't end")
+}
+
+test "the first dive goes as the README shows" {
+  set_time_limit(180s)
+  tab = dive_into(:lagoon, tiny)
+  expect order(tab) == "Drain 7"
+  wait(900ms)
+  expect order(tab) == "Flood 5" and message(tab) == ["Press now, to get closer!"]
+  tab.press("space")
+  expect order(tab) == "Drain 5" and counts(tab)[0] == "1 par 7"
+  _ = follow_the_advice(tab)
+  expect tab.is_visible("4 of 4 pearls in Glass Lagoon, and a shell of 11 chambers.")
 }
 
 test "doing as the page says clears the first reef, and the logbook remembers" {
